@@ -1,0 +1,16 @@
+# Notes
+
+## Open questions about the spec
+- **What if several groups tie for best?** It's as if one of them were picked at random to be the favorite, as in Pocock and Simon's method. Having the tied groups split the chosen probability instead would break a rule: at 0.6, two best groups would get 0.3 each and a worse one 0.4.
+- **What makes a group open?** Every group starts open, and the caller closes and reopens it. The package has no capacities of its own.
+- **What makes a subject active?** Being assigned and not withdrawn.
+- **Should groups be able to differ in size, as in 2:1?** They can't. The spec gives equal scores equal odds, and that only suits groups that are meant to be the same size.
+
+## Rules that must always hold
+1. Groups with equal scores get equal odds, and a worse score never gets better odds.
+2. Every open group keeps some chance, and nobody is placed in a closed one.
+3. The group that best evens out the traits is favored with the probability that I chose, and the recorded odds are the ones that the draw really had.
+4. Tallies always equal a recount of the active subjects.
+5. Nobody's assignment ever changes, whatever is corrected later, and nobody is assigned twice.
+6. The log only grows. Replaying it gives the same trial, and a decision that the method wouldn't have made is caught.
+7. A call that's refused changes nothing.
