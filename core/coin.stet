@@ -1,0 +1,133 @@
+// The biased coin. It turns scores into odds, and a supplied number into a choice.
+//
+// Odds are whole numbers of tickets in a lottery, so they're exact, and a replay on any machine
+// gets the same ones.
+
+pub type Probability = Decimal(6)
+
+// The chance that the best group gets. It's never 1, since the others have to keep some.
+pub type Bias = Probability where 0 < it < 1
+
+// Fifteen places are the most that survive a JSON reader that uses floats.
+pub type Fraction = Decimal(15)
+
+// The caller's random number.
+pub type Draw = Fraction where 0 <= it < 1
+
+// How much imbalance a placement would leave. Lower is better.
+pub type Score = i128
+
+// How many different draws there are.
+pub const draw_count = 1_000_000_000_000_000
+
+// A lottery among n groups has up to a million times n squared tickets. Much past this limit,
+// there would be more tickets than draws, and some tickets could never win.
+pub const max_groups = 30_000
+
+// A probability of 1, in a Probability's units.
+const certainty = 1_000_000
+
+type GroupCount = Int where 1 <= it <= max_groups
+
+// Whether the bias gives the best of these groups at least an even share.
+pub fn is_at_least_even(bias: Bias, groups: GroupCount) -> Bool { bias.units * groups >= certainty }
+
+// Equal scores get equal odds, a worse score never gets better odds, and every score gets some.
+pub spec fn is_fair(scores: [Score], tickets: [Int]) -> Bool {
+  tickets.size == scores.size and every i in 0..scores.size {
+    tickets[i] > 0 and every j in 0..scores.size {
+      if scores[i] <= scores[j] { tickets[i] >= tickets[j] }
+    }
+  }
+}
+
+// Whether one score is lower than all the others.
+pub spec fn is_sole_best(scores: [Score], at: Int) -> Bool {
+  0 <= at < scores.size and every i, score in scores { i == at or scores[at] < score }
+}
+
+// A group that's best by itself gets exactly the bias, unless that's below an even share.
+pub spec fn favors_best(scores: [Score], tickets: [Int], bias: Bias) -> Bool {
+  tickets.size == scores.size and every at in 0..scores.size {
+    if scores.size > 1 and is_sole_best(scores, at) and bias.units * scores.size >= certainty {
+      tickets[at] * certainty == bias.units * tickets.sum()
+    }
+  }
+}
+
+// Returns the number of tickets that each score gets.
+pub fn deal_tickets(scores: [Score], bias: Bias) -> List<Int> {
+  require 1 <= scores.size <= max_groups
+  claim is_fair(scores, result) and favors_best(scores, result, bias)
+  claim result.sum() <= draw_count
+
+  best = scores.min() else panic("there's at least one score")
+  tied = scores.count(score => score == best)
+  shares = shares_of(bias, scores.size, tied)
+  tickets = scores.map(score => if score == best { shares.best } else { shares.other })
+  prove tickets.sum() == shares.total(scores.size, tied)
+  prove every at in 0..scores.size {
+    if is_sole_best(scores, at) { scores[at] == best and tied == 1 }
+  }
+
+  tickets
+}
+
+// The tickets for each of the groups that tie for best, and for each other group.
+data Shares { best: Int, other: Int }
+
+spec fn Shares.total(self, groups: Int, tied: Int) -> Int {
+  tied * @best + (groups - tied) * @other
+}
+
+// One of the tied groups is the favorite and gets the bias, and all the remaining groups split
+// what's left. Each tied group gets the average of that, over which of them is the favorite.
+fn shares_of(bias: Bias, groups: GroupCount, tied: GroupCount) -> Shares {
+  require tied <= groups
+  claim 0 < result.other <= result.best and result.total(groups, tied) <= draw_count
+  claim if tied == 1 < groups and bias.units * groups >= certainty {
+    result.best * certainty == bias.units * result.total(groups, tied)
+  }
+
+  // A bias that's below an even share would favor the worse groups.
+  if tied == groups or not is_at_least_even(bias, groups) { return Shares { best: 1, other: 1 } }
+
+  rest = certainty - bias.units
+  Shares { best: bias.units * (groups - 1) + rest * (tied - 1), other: rest * tied }
+}
+
+// Whether the draw lands in a holder's part of the line from 0 to 1, when the holders divide that
+// line, in order, in proportion to their tickets.
+pub spec fn lands_on(draw: Draw, tickets: [Int], at: Int) -> Bool {
+  0 <= at < tickets.size
+    and tickets[..at].sum() * draw_count <= draw.units * tickets.sum()
+    and draw.units * tickets.sum() < tickets[..at + 1].sum() * draw_count
+}
+
+// Returns the position of the holder whose ticket is drawn.
+pub fn pick(tickets: [Int], draw: Draw) -> Size {
+  require not tickets.is_empty(), tickets.all(held => held > 0)
+  claim lands_on(draw, tickets, result)
+
+  winning_ticket = Int(i128(draw.units) * tickets.sum() / draw_count)
+  var passed = 0
+  for at, held in tickets {
+    invariant passed == tickets[..at].sum() and passed <= winning_ticket
+
+    passed += held
+    if winning_ticket < passed { return at }
+  }
+
+  panic("a draw is below 1, so someone holds its ticket")
+}
+
+// A chance on paper is a real one: for each holder of a ticket, there's a draw that picks them.
+pub proof fn every_holder_can_win(tickets: [Int], at: Int) {
+  require 0 <= at < tickets.size, tickets.sum() <= draw_count
+  require every held in tickets { held > 0 }
+  claim any draw: Draw { lands_on(draw, tickets, at) }
+
+  units = (tickets[..at].sum() * draw_count).ceil_div(tickets.sum())
+  prove 0 <= units < draw_count
+  prove lands_on(Fraction.units(units), tickets, at)
+}
