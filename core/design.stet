@@ -1,0 +1,114 @@
+// What an experiment decides before anyone arrives: its groups, its traits and its coin.
+import ./coin { Bias, is_at_least_even, max_groups }
+import ./imbalance { Measure }
+
+// How much a trait's imbalance counts in a score, relative to the other traits'.
+pub type Weight = u32 where it >= 1
+
+// Something to balance, such as age, with the levels that it can have.
+pub data Trait { name: Text, levels: List<Text>, weight: Weight = 1 }
+
+pub data Design {
+  groups: List<Text>,
+  traits: List<Trait>,
+  bias: Bias,
+  measure: Measure = :variance,
+}
+
+// One subject's level of each trait, by the trait's name.
+pub type Traits = Map<Text, Text>
+
+pub type DesignError =
+  | too_few_groups
+  | too_many_groups
+  | repeated_group(Text)
+  | bias_too_low
+  | no_traits
+  | repeated_trait(Text)
+  | no_levels(Text)
+  | repeated_level(trait_name: Text, level: Text)
+
+pub DesignError is Shown {
+  fn text(self) -> Text {
+    match self {
+      :too_few_groups => "a design needs at least two groups"
+      :too_many_groups => "a design can have at most {max_groups} groups"
+      :repeated_group(name) => "the group '{name}' is listed twice"
+      :bias_too_low => "the bias has to be at least 1 divided by the number of groups"
+      :no_traits => "a design needs at least one trait to balance"
+      :repeated_trait(name) => "the trait '{name}' is listed twice"
+      :no_levels(name) => "the trait '{name}' has no levels"
+      :repeated_level(name, level) => "the trait '{name}' lists the level '{level}' twice"
+    }
+  }
+}
+
+pub type TraitError =
+  | missing_trait(Text)
+  | unknown_trait(Text)
+  | unknown_level(trait_name: Text, level: Text)
+
+pub TraitError is Shown {
+  fn text(self) -> Text {
+    match self {
+      :missing_trait(name) => "no level was given for the trait '{name}'"
+      :unknown_trait(name) => "the design has no trait '{name}'"
+      :unknown_level(name, level) => "the trait '{name}' has no level '{level}'"
+    }
+  }
+}
+
+pub fn Design.check(self) fails DesignError {
+  claim if succeeds { 2 <= @groups.size <= max_groups and has_no_repeats(@groups) }
+
+  if @groups.size < 2 { fail :too_few_groups }
+  if @groups.size > max_groups { fail :too_many_groups }
+  if first_repeat(@groups) is some(name) { fail :repeated_group(name) }
+  if not is_at_least_even(@bias, @groups.size) { fail :bias_too_low }
+
+  // With no traits every score would be 0, and not even the groups' sizes would be balanced.
+  if @traits.is_empty() { fail :no_traits }
+  if first_repeat(@traits.map(each => each.name)) is some(name) { fail :repeated_trait(name) }
+  for each in @traits {
+    if each.levels.is_empty() { fail :no_levels(each.name) }
+    if first_repeat(each.levels) is some(level) { fail :repeated_level(each.name, level) }
+  }
+}
+
+// A misspelled trait or level is refused, since it would get a tally of its own and go unbalanced.
+pub fn Design.check_traits(self, traits: Traits) fails TraitError {
+  claim succeeds == @describes(traits)
+
+  for name, _ in traits {
+    if not @traits.any(each => each.name == name) { fail :unknown_trait(name) }
+  }
+
+  for each in @traits {
+    level = traits.get(each.name) else fail :missing_trait(each.name)
+    if not each.levels.has(level) { fail :unknown_level(each.name, level) }
+  }
+}
+
+// Whether these are a listed level for each of the design's traits, and nothing else.
+pub spec fn Design.describes(self, traits: Traits) -> Bool {
+  (every name, _ in traits { @traits.any(each => each.name == name) }) and every each in @traits {
+    traits.get(each.name) is some(level) and each.levels.has(level)
+  }
+}
+
+pub spec fn has_no_repeats(names: [Text]) -> Bool {
+  every j in 0..names.size {
+    every i in 0..j { names[i] != names[j] }
+  }
+}
+
+fn first_repeat(names: [Text]) -> Text? {
+  claim if result is none { has_no_repeats(names) }
+
+  var seen = Set<Text>()
+  for name in names {
+    if not seen.add(name) { return name }
+  }
+
+  none
+}
