@@ -1,0 +1,123 @@
+// Minimization itself: scores each open group for a newcomer, and lets the coin choose one.
+import ./coin {
+  Bias, Draw, Score, deal_tickets, draw_count, favors_best, is_fair, lands_on, max_groups, pick,
+}
+import ./design { Design, Trait, Traits }
+import ./imbalance { Measure, imbalance_after, imbalances }
+import ./roster { Cell, Roster, Subject, recount }
+
+// One open group's part in a decision. Its chance is its share of all of the groups' tickets.
+pub data Odds { group: Text, score: Score, tickets: Int }
+
+// How one subject was placed. The odds list the groups that were open, in the design's order.
+pub data Decision { subject: Text, traits: Traits, odds: List<Odds>, draw: Draw, group: Text }
+
+// The probability that the subject had of being placed in a group. It's 0 if that wasn't open.
+pub fn Decision.chance_of(self, group: Str) -> F64 {
+  own = @odds.first_where(odds => odds.group == group) else return 0.0
+  F64(own.tickets) / @odds.sum(odds => F64(odds.tickets))
+}
+
+// Whether the odds are the coin's for the recorded scores, and the group is the one that the draw
+// picks at those odds.
+pub spec fn Decision.follows_coin(self, bias: Bias) -> Bool {
+  scores = @odds.map(odds => odds.score)
+  tickets = @odds.map(odds => odds.tickets)
+  is_fair(scores, tickets)
+    and favors_best(scores, tickets, bias)
+    and tickets.sum() <= draw_count
+    and any at, odds in @odds { odds.group == @group and lands_on(@draw, tickets, at) }
+}
+
+// Whether the odds list just the open groups, each with the score that a recount gives it.
+pub spec fn Decision.is_scored_from(
+  self,
+  design: Design,
+  subjects: Map<Text, Subject>,
+  open: [Text],
+) -> Bool {
+  @odds.size == open.size and every at, odds in @odds {
+    odds.group == open[at] and odds.score == score_of(design, subjects, open, @traits, at)
+  }
+}
+
+// The score for placing a newcomer in one of the open groups. For each trait, it's how unevenly the
+// active subjects at the newcomer's level would then be spread, times the trait's weight.
+pub spec fn score_of(
+  design: Design,
+  subjects: Map<Text, Subject>,
+  open: [Text],
+  traits: Traits,
+  at: Int,
+) -> Int {
+  design.traits.sum(each => trait_score(each, design.measure, subjects, open, traits, at))
+}
+
+spec fn trait_score(
+  balanced: Trait,
+  measure: Measure,
+  subjects: Map<Text, Subject>,
+  open: [Text],
+  traits: Traits,
+  at: Int,
+) -> Int {
+  if not 0 <= at < open.size { return 0 }
+  level = traits.get(balanced.name) else return 0
+  counts = open.map(group => recount(subjects, Cell { group, trait_name: balanced.name, level }))
+  balanced.weight * imbalance_after(counts, at, measure)
+}
+
+pub fn decide(
+  design: Design,
+  roster: Roster,
+  open: [Text],
+  subject: Str,
+  traits: Traits,
+  draw: Draw,
+) -> Decision {
+  require 1 <= open.size <= max_groups
+  claim result.subject == subject and identical(result.traits, traits) and result.draw == draw
+  claim result.is_scored_from(design, roster.subjects, open)
+  claim result.follows_coin(design.bias) and open.has(result.group)
+
+  scores = score_groups(design, roster, open, traits)
+  tickets = deal_tickets(scores, design.bias)
+  odds = List.filled_by(open.size, at => Odds {
+    group: open[at],
+    score: scores[at],
+    tickets: tickets[at],
+  })
+
+  prove odds.map(each => each.score) == scores and odds.map(each => each.tickets) == tickets
+  Decision { subject, traits, odds, draw, group: open[pick(tickets, draw)] }
+}
+
+fn score_groups(design: Design, roster: Roster, open: [Text], traits: Traits) -> List<Score> {
+  require not open.is_empty()
+  claim result.size == open.size
+  claim every at in 0..open.size {
+    result[at] == score_of(design, roster.subjects, open, traits, at)
+  }
+
+  parts = design.traits.map(each => trait_scores(each, design.measure, roster, open, traits))
+  List.filled_by(open.size, at => parts.sum(part => part[at]))
+}
+
+// What one trait adds to each open group's score.
+fn trait_scores(
+  balanced: Trait,
+  measure: Measure,
+  roster: Roster,
+  open: [Text],
+  traits: Traits,
+) -> List<Score> {
+  require not open.is_empty()
+  claim result.size == open.size
+  claim every at in 0..open.size {
+    result[at] == trait_score(balanced, measure, roster.subjects, open, traits, at)
+  }
+
+  level = traits.get(balanced.name) else panic("a newcomer's traits are checked first")
+  counts = open.map(group => roster.tally(Cell { group, trait_name: balanced.name, level }))
+  imbalances(counts, measure).map(left => left * balanced.weight)
+}
