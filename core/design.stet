@@ -75,6 +75,10 @@ pub fn Design.check(self) fails DesignError {
   }
 }
 
+pub fn Design.has_level(self, trait_name: Str, level: Str) -> Bool {
+  @traits.any(each => each.name == trait_name and each.levels.has(level))
+}
+
 // A misspelled trait or level is refused, since it would get a tally of its own and go unbalanced.
 pub fn Design.check_traits(self, traits: Traits) fails TraitError {
   claim succeeds == @describes(traits)

@@ -14,7 +14,7 @@ pub spec fn recount(subjects: Map<Text, Subject>, cell: Cell) -> Int {
   subjects.values().count(subject => subject.counts_in(cell))
 }
 
-pub spec fn Subject.counts_in(self, cell: Cell) -> Bool {
+spec fn Subject.counts_in(self, cell: Cell) -> Bool {
   @is_active and @group == cell.group and @traits.get(cell.trait_name) == cell.level
 }
 

@@ -1,0 +1,22 @@
+// A small trial for the other tests to start from.
+import minimization { Design, Trait, Traits, Trial }
+
+pub fn sample_design() -> Design {
+  Design {
+    groups: ["a", "b", "c"],
+    traits: [
+      Trait { name: "age", levels: ["young", "old"] },
+      Trait { name: "site", levels: ["north", "south"] },
+    ],
+    bias: 0.8,
+  }
+}
+
+pub fn person(age: Str, site: Str) -> Traits { Map.of_pairs([("age", age), ("site", site)]) }
+
+// Ann, who is old and from the north, is in group a.
+pub fn trial_with_ann() -> Trial {
+  var trial = Trial.new(sample_design())
+  _ = trial.assign("ann", person("old", "north"), 0)
+  trial
+}
