@@ -36,17 +36,24 @@ pub type TraitError = designs.TraitError
 pub type Subject = roster.Subject
 pub type AuditLog = audit.AuditLog
 pub type Entry = audit.Entry
+pub type Correction = audit.Correction
 
 // How many different draws there are.
 pub const draw_count = coin.draw_count
 
 // Why a trial refused a call.
-pub type Refusal = already_assigned(Text) | bad_traits(TraitError)
+pub type Refusal =
+  | already_assigned(Text)
+  | unknown_subject(Text)
+  | already_withdrawn(Text)
+  | bad_traits(TraitError)
 
 pub Refusal is Shown {
   fn text(self) -> Text {
     match self {
       :already_assigned(id) => "the subject '{id}' has already been assigned"
+      :unknown_subject(id) => "no subject '{id}' has been assigned"
+      :already_withdrawn(id) => "the subject '{id}' has already been withdrawn"
       :bad_traits(error) => "{error}"
     }
   }
@@ -129,6 +136,40 @@ pub fn Trial.assign(edit self, id: Str, traits: Traits, draw: Draw) -> Decision 
   @roster.put(id, Subject { group: made.group, traits })
   @log.entries.push(:assigned(made))
   made
+}
+
+// Replaces all of a subject's traits. They stay in their group, and later decisions count them by
+// the new traits. A withdrawn subject can be corrected too, and stays withdrawn.
+pub fn Trial.correct(edit self, id: Str, traits: Traits) fails Refusal {
+  claim succeeds == ((old self).subjects().has(id) and @log.design.describes(traits))
+  claim if fails { identical(self, old self) }
+  claim if succeeds {
+    @has_logged(old self, :corrected(Correction { subject: id, traits }))
+      and @has_changed_only(old self, id, Subject { ..(old self).subjects()[id], traits })
+  }
+
+  subject = @roster.subjects.get(id) else fail :unknown_subject(id)
+  @log.design.check_traits(traits) catch error { fail :bad_traits(error) }
+
+  @roster.put(id, Subject { ..subject, traits })
+  @log.entries.push(:corrected(Correction { subject: id, traits }))
+}
+
+// Takes a subject out of the tallies. Their assignment stays on record, and their id stays in use,
+// so that nobody can withdraw and enroll again for another draw.
+pub fn Trial.withdraw(edit self, id: Str) fails Refusal {
+  claim succeeds == ((old self).subjects().get(id) is some(subject) and subject.is_active)
+  claim if fails { identical(self, old self) }
+  claim if succeeds {
+    @has_logged(old self, :withdrawn(id))
+      and @has_changed_only(old self, id, Subject { ..(old self).subjects()[id], is_active: false })
+  }
+
+  subject = @roster.subjects.get(id) else fail :unknown_subject(id)
+  if not subject.is_active { fail :already_withdrawn(id) }
+
+  @roster.put(id, Subject { ..subject, is_active: false })
+  @log.entries.push(:withdrawn(id))
 }
 
 // Whether the log is an earlier trial's, with one more entry.
