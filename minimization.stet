@@ -47,6 +47,10 @@ pub type Refusal =
   | unknown_subject(Text)
   | already_withdrawn(Text)
   | bad_traits(TraitError)
+  | no_open_group
+  | unknown_group(Text)
+  | already_closed(Text)
+  | already_open(Text)
 
 pub Refusal is Shown {
   fn text(self) -> Text {
@@ -55,11 +59,15 @@ pub Refusal is Shown {
       :unknown_subject(id) => "no subject '{id}' has been assigned"
       :already_withdrawn(id) => "the subject '{id}' has already been withdrawn"
       :bad_traits(error) => "{error}"
+      :no_open_group => "every group is closed"
+      :unknown_group(name) => "the design has no group '{name}'"
+      :already_closed(name) => "the group '{name}' is already closed"
+      :already_open(name) => "the group '{name}' is already open"
     }
   }
 }
 
-pub type Trial { pub readonly log: AuditLog, roster: Roster }
+pub type Trial { pub readonly log: AuditLog, roster: Roster, closed: Set<Text> }
   claim 2 <= @log.design.groups.size <= coin.max_groups and has_no_repeats(@log.design.groups)
 
   // Every decision in the log had fair odds, and its subject is still in the group that it drew.
@@ -82,16 +90,29 @@ pub fn Trial.new(take design: Design) -> Trial fails DesignError {
     identical(result.log.design, old design)
       and result.log.entries.is_empty()
       and result.subjects().is_empty()
+      and every group in result.log.design.groups { result.is_open(group) }
   }
 
   design.check()
-  Trial { log: AuditLog { design: design, entries: [] }, roster: Roster.new() }
+  Trial { log: AuditLog { design: design, entries: [] }, roster: Roster.new(), closed: Set() }
 }
 
 // Everyone who has been assigned, by id, in order of arrival.
 pub fn Trial.subjects(self) -> read Map<Text, Subject> { @roster.subjects }
 
 pub fn Trial.group_of(self, id: Str) -> Str? { (try @roster.subjects.get(id)).group }
+
+pub fn Trial.is_open(self, group: Str) -> Bool {
+  @log.design.groups.has(group) and not @closed.has(group)
+}
+
+// The groups that can take a newcomer, in the design's order.
+pub fn Trial.open_groups(self) -> List<Text> {
+  claim every group: Text { result.has(group) == @is_open(group) }
+  claim has_no_repeats(result)
+
+  @log.design.groups.filter(group => not @closed.has(group))
+}
 
 // The number of active subjects in a group who have this level of a trait. It's none if the design
 // doesn't have one of these names, so that a misspelling doesn't pass for a count of 0.
@@ -114,14 +135,26 @@ pub fn Trial.tally(self, group: Str, trait_name: Str, level: Str) -> Int? {
 // Places a newcomer, and returns their group along with the odds that each group had. The draw
 // should be uniformly random, and unknown to whoever decides who arrives next.
 pub fn Trial.assign(edit self, id: Str, traits: Traits, draw: Draw) -> Decision fails Refusal {
-  claim succeeds == (not (old self).subjects().has(id) and @log.design.describes(traits))
+  claim succeeds
+    == (not (old self).subjects().has(id)
+      and @log.design.describes(traits)
+      and not (old self).open_groups().is_empty())
   claim if fails { identical(self, old self) }
   claim if succeeds {
     result.subject == id
       and identical(result.traits, traits)
       and result.draw == draw
-      and result.is_scored_from(@log.design, (old self).subjects(), @log.design.groups)
+      and result.is_scored_from(@log.design, (old self).subjects(), (old self).open_groups())
       and result.follows_coin(@log.design.bias)
+  }
+
+  // Nobody is placed in a closed group, and no open group is left without a chance.
+  claim if succeeds {
+    (old self).is_open(result.group) and every group: Text {
+      if (old self).is_open(group) {
+        result.odds.any(odds => odds.group == group and odds.tickets > 0)
+      }
+    }
   }
 
   claim if succeeds {
@@ -131,8 +164,10 @@ pub fn Trial.assign(edit self, id: Str, traits: Traits, draw: Draw) -> Decision 
 
   if @roster.subjects.has(id) { fail :already_assigned(id) }
   @log.design.check_traits(traits) catch error { fail :bad_traits(error) }
+  open = @open_groups()
+  if open.is_empty() { fail :no_open_group }
 
-  made = decide(@log.design, @roster, @log.design.groups, id, traits, draw)
+  made = decide(@log.design, @roster, open, id, traits, draw)
   @roster.put(id, Subject { group: made.group, traits })
   @log.entries.push(:assigned(made))
   made
@@ -172,14 +207,54 @@ pub fn Trial.withdraw(edit self, id: Str) fails Refusal {
   @log.entries.push(:withdrawn(id))
 }
 
+// Stops placing newcomers in a group, as when it's full. Its members stay in it and in its tallies,
+// but scores only compare the groups that are open.
+pub fn Trial.close(edit self, group: Str) fails Refusal {
+  claim succeeds == (old self).is_open(group)
+  claim if fails { identical(self, old self) }
+  claim if succeeds {
+    @has_logged(old self, :closed(group)) and @has_switched_only(old self, group)
+  }
+
+  if not @log.design.groups.has(group) { fail :unknown_group(group) }
+  if @closed.has(group) { fail :already_closed(group) }
+
+  @closed.add(group)
+  @log.entries.push(:closed(group))
+}
+
+// Lets a closed group take newcomers again. If it has fallen behind, it's favored until it catches
+// up.
+pub fn Trial.reopen(edit self, group: Str) fails Refusal {
+  claim succeeds == (@log.design.groups.has(group) and not (old self).is_open(group))
+  claim if fails { identical(self, old self) }
+  claim if succeeds {
+    @has_logged(old self, :reopened(group)) and @has_switched_only(old self, group)
+  }
+
+  if not @log.design.groups.has(group) { fail :unknown_group(group) }
+  if not @closed.has(group) { fail :already_open(group) }
+
+  @closed.swap_remove(group)
+  @log.entries.push(:reopened(group))
+}
+
 // Whether the log is an earlier trial's, with one more entry.
 spec fn Trial.has_logged(self, earlier: Trial, entry: Entry) -> Bool {
   identical(@log.entries, earlier.log.entries + [entry])
 }
 
-// Whether the subjects are an earlier trial's, except that this id is now this subject.
+// Whether the groups and subjects are an earlier trial's, except that this id is now this subject.
 spec fn Trial.has_changed_only(self, earlier: Trial, id: Str, subject: Subject) -> Bool {
-  identical(@roster.subjects.get(id), some(subject)) and every other: Text {
-    other == id or identical(@roster.subjects.get(other), earlier.roster.subjects.get(other))
-  }
+  identical(@closed, earlier.closed)
+    and identical(@roster.subjects.get(id), some(subject))
+    and every other: Text {
+      other == id or identical(@roster.subjects.get(other), earlier.roster.subjects.get(other))
+    }
+}
+
+// Whether the groups and subjects are an earlier trial's, except that this group opened or closed.
+spec fn Trial.has_switched_only(self, earlier: Trial, group: Str) -> Bool {
+  identical(@roster, earlier.roster)
+    and every name: Text { (@is_open(name) != earlier.is_open(name)) == (name == group) }
 }

@@ -5,6 +5,11 @@ import ./design { Design, Traits }
 // A subject's traits from this entry on. Earlier entries keep what was believed at the time.
 pub data Correction { subject: Text, traits: Traits }
 
-pub type Entry = assigned(Decision) | corrected(Correction) | withdrawn(subject: Text)
+pub type Entry =
+  | assigned(Decision)
+  | corrected(Correction)
+  | withdrawn(subject: Text)
+  | closed(group: Text)
+  | reopened(group: Text)
 
 pub data AuditLog { design: Design, entries: List<Entry> }
