@@ -67,6 +67,24 @@ pub Refusal is Shown {
   }
 }
 
+// Why a log doesn't replay. `at` is a position in its entries, from 0, and `expected` is what the
+// method decides there for the recorded subject, traits and draw.
+pub type ReplayError =
+  | bad_design(DesignError)
+  | refused(at: Size, refusal: Refusal)
+  | wrong_decision(at: Size, expected: Decision)
+
+pub ReplayError is Shown {
+  fn text(self) -> Text {
+    match self {
+      :bad_design(error) => "the log's design is unsound: {error}"
+      :refused(at, refusal) => "entry {at} couldn't have happened: {refusal}"
+      :wrong_decision(at, expected) =>
+        "entry {at} doesn't have the odds and the group that the method gives '{expected.subject}'"
+    }
+  }
+}
+
 pub type Trial { pub readonly log: AuditLog, roster: Roster, closed: Set<Text> }
   claim 2 <= @log.design.groups.size <= coin.max_groups and has_no_repeats(@log.design.groups)
 
@@ -237,6 +255,35 @@ pub fn Trial.reopen(edit self, group: Str) fails Refusal {
 
   @closed.swap_remove(group)
   @log.entries.push(:reopened(group))
+}
+
+// Checks a log by making each of its decisions again, and returns the trial that it describes,
+// ready to carry on. It fails at the first entry that a trial wouldn't have written.
+pub fn Trial.replay(log: AuditLog) -> Trial fails ReplayError {
+  claim if succeeds { result.log == log }
+
+  var trial = Trial.new(log.design) catch error { fail :bad_design(error) }
+  for at, entry in log.entries {
+    invariant identical(trial.log.design, log.design) and trial.log.entries == log.entries[..at]
+
+    trial.redo(entry) catch refusal { fail :refused(at, refusal) }
+    if trial.log.entries[at] is :assigned(expected) and entry != :assigned(expected) {
+      fail :wrong_decision(at, expected)
+    }
+  }
+
+  trial
+}
+
+// Makes the call that an entry records. It doesn't look at a decision's scores, odds or group.
+fn Trial.redo(edit self, entry: Entry) fails Refusal {
+  match entry {
+    :assigned(made) => _ = @assign(made.subject, made.traits, made.draw)
+    :corrected(correction) => @correct(correction.subject, correction.traits)
+    :withdrawn(id) => @withdraw(id)
+    :closed(group) => @close(group)
+    :reopened(group) => @reopen(group)
+  }
 }
 
 // Whether the log is an earlier trial's, with one more entry.

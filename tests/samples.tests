@@ -20,3 +20,15 @@ pub fn trial_with_ann() -> Trial {
   _ = trial.assign("ann", person("old", "north"), 0)
   trial
 }
+
+// Its log has every kind of entry. Bo is assigned in entry 1, and Cy in entry 5.
+pub fn busy_trial() -> Trial {
+  var trial = trial_with_ann()
+  _ = trial.assign("bo", person("young", "north"), 0.25)
+  trial.correct("ann", person("young", "north"))
+  trial.close("c")
+  trial.withdraw("bo")
+  _ = trial.assign("cy", person("young", "south"), 0.123456789012345)
+  trial.reopen("c")
+  trial
+}

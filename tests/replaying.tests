@@ -1,0 +1,65 @@
+import minimization { AuditLog, Decision, Trial }
+import ./samples { busy_trial, person }
+
+test "a replayed trial carries on just as the original does" {
+  var original = busy_trial()
+  var replayed = Trial.replay(original.log)
+  expect replayed.log == original.log and replayed.subjects() == original.subjects()
+  expect replayed.assign("di", person("young", "north"), 0.5)
+    == original.assign("di", person("young", "north"), 0.5)
+}
+
+fn with_cy_changed(change: fn(edit Decision)) -> AuditLog {
+  var log = copy busy_trial().log
+  if edit log.entries[5] is :assigned(made) { change(edit made) }
+  log
+}
+
+test "a changed group is caught, and the error has the true decision" {
+  :assigned(real) = busy_trial().log.entries[5] else panic("entry 5 assigns Cy")
+  expect real.group == "a"
+  expect Trial.replay(with_cy_changed((edit made) => made.group = "b")) fails :wrong_decision(
+    5,
+    real,
+  )
+}
+
+test "changed odds, or inputs that don't lead to them, are caught" {
+  log = each(
+    with_cy_changed((edit made) => made.odds[0].tickets += 1),
+    with_cy_changed((edit made) => made.odds[1].score += 1),
+    with_cy_changed((edit made) => made.odds.reverse()),
+    with_cy_changed((edit made) => made.odds.clear()),
+    with_cy_changed((edit made) => made.draw = 0.9),
+    with_cy_changed((edit made) => made.traits = person("old", "south")),
+  )
+
+  expect Trial.replay(log) fails :wrong_decision(5, _)
+}
+
+test "dropping a correction, a closing or a withdrawal shows in the next decision" {
+  var log = copy busy_trial().log
+  _ = log.entries.remove(each(2, 3, 4))
+  expect Trial.replay(log) fails :wrong_decision(4, _)
+}
+
+test "an entry that a trial would refuse is caught" {
+  expect Trial.replay(with_cy_changed((edit made) => made.subject = "bo")) fails :refused(
+    5,
+    :already_assigned("bo"),
+  )
+}
+
+test "a changed design is caught" {
+  var log = copy busy_trial().log
+  log.design.bias = 0.7
+  expect Trial.replay(log) fails :wrong_decision(1, _)
+  log.design.groups = []
+  expect Trial.replay(log) fails :bad_design(:too_few_groups)
+}
+
+test "a log that's cut short is an earlier state of the trial" {
+  var log = copy busy_trial().log
+  log.entries.truncate(each(0..7))
+  expect Trial.replay(log).log == log
+}
