@@ -1,4 +1,5 @@
 // The log of a trial, which has all that's needed to rebuild it and to check it.
+import json { Json }
 import ./decision { Decision }
 import ./design { Design, Traits }
 
@@ -13,3 +14,17 @@ pub type Entry =
   | reopened(group: Text)
 
 pub data AuditLog { design: Design, entries: List<Entry> }
+
+pub AuditLog is Json { is_saved = true }
+
+pub fn AuditLog.to_json(self) -> Text {
+  claim AuditLog.from_json(result) == self
+
+  json.encode(self)
+}
+
+// Reads a log without checking its entries, which is `Trial.replay`'s job. An unknown or repeated
+// field is refused, since a person could take it for part of what was checked.
+pub fn AuditLog.from_json(source: [u8]) -> AuditLog fails json.Error {
+  json.decode_strict<AuditLog>(source)
+}

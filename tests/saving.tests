@@ -1,0 +1,36 @@
+import json
+import minimization { AuditLog, Trial }
+import ./samples { busy_trial }
+
+// Its scores and odds were worked out by hand. Logs like it have to replay in every later version.
+const saved: Str = embed "busy_trial.json"
+
+test "a log is written as the sample is" {
+  expect json.pretty(busy_trial().log.to_json()) == json.pretty(saved)
+}
+
+test "a saved log replays" {
+  expect Trial.replay(AuditLog.from_json(saved)).subjects() == busy_trial().subjects()
+}
+
+test "a log still replays after another program respells its numbers and reorders its traits" {
+  respelled = saved
+    .replace("0.800000", "0.8")
+    .replace("0.250000000000000", "2.5e-1")
+    .replace(`"age": "old", "site": "north"`, `"site": "north", "age": "old"`)
+
+  expect Trial.replay(AuditLog.from_json(respelled)).log == busy_trial().log
+}
+
+test "a number out of range, or a field that wouldn't be checked, is refused" {
+  (good, bad) = each(
+    ("0.250000000000000", "1"),
+    ("0.250000000000000", "-0.25"),
+    ("0.800000", "1"),
+    (`"weight": 1`, `"weight": 0`),
+    (`"subject": "cy"`, `"subject": "cy", "group": "b"`),
+    (`"subject": "cy"`, `"subject": "cy", "chance": 0.5`),
+  )
+
+  expect AuditLog.from_json(saved.replace(good, bad)) fails json.Error { .. }
+}
