@@ -121,13 +121,19 @@ pub fn pick(tickets: [Int], draw: Draw) -> Size {
   panic("a draw is below 1, so someone holds its ticket")
 }
 
-// A chance on paper is a real one: for each holder of a ticket, there's a draw that picks them.
-pub proof fn every_holder_can_win(tickets: [Int], at: Int) {
-  require 0 <= at < tickets.size, tickets.sum() <= draw_count
-  require every held in tickets { held > 0 }
-  claim any draw: Draw { lands_on(draw, tickets, at) }
+// The units of the lowest draw that reaches a holder's tickets.
+pub spec fn first_draw_for(tickets: [Int], at: Int) -> Int {
+  require 0 <= at < tickets.size, tickets.sum() > 0
 
-  units = (tickets[..at].sum() * draw_count).ceil_div(tickets.sum())
-  prove 0 <= units < draw_count
-  prove lands_on(Fraction.units(units), tickets, at)
+  (tickets[..at].sum() * draw_count + tickets.sum() - 1) / tickets.sum()
+}
+
+// A chance on paper is a real one: for each holder of a ticket, a draw picks them and nobody else.
+pub proof fn every_holder_can_win(tickets: [Int], at: Int, draw: Draw) {
+  require 0 <= at < tickets.size, 0 < tickets.sum() <= draw_count
+  require every held in tickets { held > 0 }
+  require draw.units == first_draw_for(tickets, at)
+  claim every other in 0..tickets.size { lands_on(draw, tickets, other) == (other == at) }
+
+  prove lands_on(draw, tickets, at)
 }

@@ -3,7 +3,7 @@ import ./coin {
   Bias, Draw, Score, deal_tickets, draw_count, favors_best, is_fair, lands_on, max_groups, pick,
 }
 import ./design { Design, Trait, Traits }
-import ./imbalance { Measure, imbalance_after, imbalances }
+import ./imbalance { Measure, fuller_is_never_more_even, imbalance_after, imbalances }
 import ./roster { Cell, Roster, Subject, recount }
 
 // One open group's part in a decision. Its chance is its share of all of the groups' tickets.
@@ -120,4 +120,32 @@ fn trait_scores(
   level = traits.get(balanced.name) else panic("a newcomer's traits are checked first")
   counts = open.map(group => roster.tally(Cell { group, trait_name: balanced.name, level }))
   imbalances(counts, measure).map(left => left * balanced.weight)
+}
+
+pub proof fn fuller_never_scores_better(
+  design: Design,
+  subjects: Map<Text, Subject>,
+  open: [Text],
+  traits: Traits,
+  emptier: Int,
+  fuller: Int,
+) {
+  require 0 <= emptier < open.size, 0 <= fuller < open.size
+  require every trait_name, level in traits {
+    recount(subjects, Cell { group: open[emptier], trait_name, level })
+      <= recount(subjects, Cell { group: open[fuller], trait_name, level })
+  }
+
+  claim score_of(design, subjects, open, traits, emptier)
+    <= score_of(design, subjects, open, traits, fuller)
+
+  prove every each in design.traits {
+    trait_score(each, design.measure, subjects, open, traits, emptier)
+      <= trait_score(each, design.measure, subjects, open, traits, fuller)
+  } by {
+    if traits.get(each.name) is some(level) {
+      counts = open.map(group => recount(subjects, Cell { group, trait_name: each.name, level }))
+      fuller_is_never_more_even(counts, emptier, fuller, design.measure)
+    }
+  }
 }

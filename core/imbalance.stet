@@ -70,3 +70,9 @@ fn variances(counts: [Int]) -> List<Score> {
   squares = counts.sum(count => i128(count) * count)
   counts.map(count => (squares + 2 * i128(count) + 1) * counts.size - total_after * total_after)
 }
+
+pub proof fn fuller_is_never_more_even(counts: [Int], emptier: Int, fuller: Int, measure: Measure) {
+  require 0 <= emptier < counts.size, 0 <= fuller < counts.size
+  require counts[emptier] <= counts[fuller]
+  claim imbalance_after(counts, emptier, measure) <= imbalance_after(counts, fuller, measure)
+}

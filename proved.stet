@@ -1,0 +1,56 @@
+// Laws about what must never happen to an experimenter, which don't restate how scores and odds are
+// worked out. This file is only here for its proofs, and the package's users can't import it.
+import ./core/coin { every_holder_can_win }
+import ./core/decision { fuller_never_scores_better }
+import ./minimization { Draw, Traits, Trial, draw_count }
+
+// The coin never pushes toward imbalance. If one group has no more active subjects than another at
+// each of the newcomer's levels, then its odds are at least as good.
+pub fn emptier_is_never_disfavored(
+  edit trial: Trial,
+  id: Str,
+  traits: Traits,
+  draw: Draw,
+  emptier: Size,
+  fuller: Size,
+) -> Bool {
+  claim result
+
+  open = trial.open_groups()
+  if emptier >= open.size or fuller >= open.size { return true }
+  is_emptier = traits.all((name, level) => {
+    fewer = trial.tally(open[emptier], name, level) else return false
+    more = trial.tally(open[fuller], name, level) else return false
+    fewer <= more
+  })
+
+  if not is_emptier { return true }
+  decision = trial.assign(id, traits, draw) catch _ { return true }
+  proof fuller_never_scores_better(
+    (old trial).log.design,
+    (old trial).subjects(),
+    open,
+    traits,
+    emptier,
+    fuller,
+  )
+  decision.odds[emptier].tickets >= decision.odds[fuller].tickets
+}
+
+// No arrival's group is a foregone conclusion. For each open group, some draw places them there.
+pub fn every_open_group_can_be_drawn(trial: Trial, id: Str, traits: Traits, at: Size) -> Bool {
+  claim result
+
+  var preview = copy trial, attempt = copy trial
+  first = preview.assign(id, traits, 0) catch _ { return true }
+  if at >= trial.open_groups().size { return true }
+
+  tickets = first.odds.map(odds => odds.tickets)
+  total = tickets.sum()
+  draw = Draw.units(Int((i128(tickets[..at].sum()) * draw_count + total - 1) / total))
+  second = attempt.assign(id, traits, draw) catch _ { return false }
+  prove second.odds.map(odds => odds.score) == first.odds.map(odds => odds.score)
+  prove second.odds.map(odds => odds.tickets) == tickets
+  proof every_holder_can_win(tickets, at, draw)
+  second.group == trial.open_groups()[at]
+}
