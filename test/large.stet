@@ -1,0 +1,35 @@
+// Runs trials that are far larger than a real one, through assigning, saving and replaying.
+import minimization { AuditLog, Design, Draw, Trait, Trial, draw_count }
+import random
+
+fn names(prefix: Str, count: Size) -> List<Text> { List.filled_by(count, at => "{prefix} {at}") }
+
+fn run_trial(groups: Size, traits: Size, levels: Size, subjects: Size) {
+  design = Design {
+    groups: names("group", groups),
+    traits: names("trait", traits)
+      .map(name => Trait { name, levels: names("level", levels), weight: 0xffff_ffff }),
+    bias: 0.999999,
+  }
+
+  started = Clock.monotonic()
+  var trial = Trial.new(design), rng = random.new(1)
+  for id in names("subject", subjects) {
+    drawn = Map.of(design.traits, each => (each.name, each.levels[rng.below(levels)]))
+    _ = trial.assign(id, drawn, Draw.units(rng.below(draw_count)))
+  }
+
+  assigned = Clock.monotonic()
+  replayed = Trial.replay(AuditLog.from_json(trial.log.to_json()))
+  if replayed.subjects() != trial.subjects() { panic("the replay has different subjects") }
+  Console.print("{groups} groups, {traits} traits of {levels} levels, {subjects} subjects:")
+  Console.print(
+    "  assigned in {assigned - started}, saved and replayed in {Clock.monotonic() - assigned}"
+  )
+}
+
+fn main() {
+  run_trial(groups: 3, traits: 5, levels: 4, subjects: 50_000)
+  run_trial(groups: 30_000, traits: 2, levels: 2, subjects: 10)
+  run_trial(groups: 2, traits: 200, levels: 200, subjects: 500)
+}
