@@ -41,6 +41,15 @@ pub type Correction = audit.Correction
 // How many different draws there are.
 pub const draw_count = coin.draw_count
 
+// Reads a draw such as "0.37". It's none unless that's at least 0, below 1, and exact in 15 places.
+pub fn draw_from_text(text: Str) -> Draw? { Draw.of(try Fraction.read(text)) }
+
+// Keeps the first 15 places of a random float. It's none unless that's at least 0 and below 1.
+pub fn draw_from_float(number: F64) -> Draw? {
+  if number < 0.0 { return none }  // Rounding would turn a tiny negative number into 0.
+  Draw.of(try Fraction.from_float(number, :down))
+}
+
 // Why a trial refused a call.
 pub type Refusal =
   | already_assigned(Text)
