@@ -14,3 +14,14 @@
 5. Nobody's assignment ever changes, whatever is corrected later, and nobody is assigned twice.
 6. The log only grows. Replaying it gives the same trial, and a decision that the method wouldn't have made is caught.
 7. A call that's refused changes nothing.
+
+## Other rules
+- Ids and the names of groups, traits and levels are compared exactly, so "Ann" and "ann" are two subjects.
+- A newcomer or a correction has to give a listed level for every trait, and no other trait. To allow for a missing answer, list a level such as "unknown".
+- A design needs at least one trait, and can't change once the trial has started. A trait with a single level balances the groups' sizes.
+- A withdrawal is final, and the id can't be assigned again. A withdrawn subject's traits can still be corrected.
+- Withdrawing twice, closing a closed group and reopening an open one are refused. A correction that changes nothing is accepted, and logged.
+- A closed group keeps its members and its tallies, but is left out of the scores. Once reopened, it's scored by those tallies, so it's favored while it's behind.
+- If only one group is open, it's certain. If none is, newcomers are refused.
+- If so many groups are closed that the bias is below an even share, the open groups get even odds.
+- In JSON a score is a whole number in quotes, since it may not fit in 64 bits.
