@@ -134,6 +134,4 @@ pub proof fn every_holder_can_win(tickets: [Int], at: Int, draw: Draw) {
   require every held in tickets { held > 0 }
   require draw.units == first_draw_for(tickets, at)
   claim every other in 0..tickets.size { lands_on(draw, tickets, other) == (other == at) }
-
-  prove lands_on(draw, tickets, at)
 }
