@@ -56,9 +56,9 @@ The package has no randomness or storage of its own, so three things are up to y
 ## How a newcomer is placed
 This is Pocock and Simon's method, for groups of equal size.
 
-1. **Scores.** Suppose that the newcomer joins some open group. For each trait, count the active subjects at the newcomer's level in every open group, and measure how uneven those counts are. That group's score is the sum over the traits, each times its `weight`. The design's `measure` is `:variance`, the default, which adds up the squared difference of each pair of counts, or `:range`, which is the largest count minus the smallest.
+1. **Scores.** Suppose that the newcomer joins some open group. For each trait, count the active subjects at the newcomer's level in every open group, and measure how uneven those counts are. That group's score is the sum over the traits, each times its `weight`. The design's `measure` is `:variance`, the default, which is their variance times the square of the number of open groups, or `:range`, which is the largest count minus the smallest.
 2. **Odds.** The lowest score gets the `bias`, and the other groups split the rest evenly. Groups that tie for lowest pool their shares, and split them evenly. With three groups and a bias of 0.8, that's 80%, 10% and 10%, or 45%, 45% and 10% if two tie. Odds are recorded exactly, as whole numbers of `tickets`.
-3. **The draw.** The open groups divide the line from 0 to 1 by their odds, in the design's order. The newcomer joins the one that the draw lands on.
+3. **The draw.** The open groups divide the line from 0 to 1 by their odds, in the design's order. The newcomer joins the one that the draw lands on. With a uniform draw, each chance matches the recorded odds to within 10⁻¹⁵.
 
 The bias has up to six places. It's below 1, and at least 1 divided by the number of groups. A design has from 2 to 30,000 groups, since with many more, the odds would be finer than a draw.
 

@@ -121,7 +121,7 @@ pub fn Trial.new(take design: Design) -> Trial fails DesignError {
   }
 
   design.check()
-  Trial { log: AuditLog { design: design, entries: [] }, roster: Roster.new(), closed: Set() }
+  Trial { log: AuditLog { design, entries: [] }, roster: Roster.new(), closed: Set() }
 }
 
 // Everyone who has been assigned, by id, in order of arrival.
