@@ -95,7 +95,7 @@ pub ReplayError is Shown {
 }
 
 pub type Trial { pub readonly log: AuditLog, roster: Roster, closed: Set<Text> }
-  claim 2 <= @log.design.groups.size <= coin.max_groups and has_no_repeats(@log.design.groups)
+  claim @log.design.is_sound()
 
   // Every decision in the log had fair odds, and its subject is still in the group that it drew.
   claim every entry in @log.entries {
@@ -113,6 +113,8 @@ pub type Trial { pub readonly log: AuditLog, roster: Roster, closed: Set<Text> }
   }
 
 pub fn Trial.new(take design: Design) -> Trial fails DesignError {
+  claim succeeds == (old design).is_sound()
+  claim if fails error { (old design).has_fault(error) }
   claim if succeeds {
     identical(result.log.design, old design)
       and result.log.entries.is_empty()

@@ -58,8 +58,36 @@ pub TraitError is Shown {
   }
 }
 
+// Whether a trial can run on this design. The limits are written out as the README gives them, so
+// that a slip in the code's constants doesn't change the rule too.
+pub spec fn Design.is_sound(self) -> Bool {
+  2 <= @groups.size <= 30_000
+    and has_no_repeats(@groups)
+    and @bias.units * @groups.size >= 1_000_000
+    and not @traits.is_empty()
+    and has_no_repeats(@traits.map(each => each.name))
+    and every each in @traits { not each.levels.is_empty() and has_no_repeats(each.levels) }
+}
+
+// Whether the design really has the fault that this error names.
+pub spec fn Design.has_fault(self, error: DesignError) -> Bool {
+  match error {
+    :too_few_groups => @groups.size < 2
+    :too_many_groups => @groups.size > 30_000
+    :repeated_group(name) => is_repeated(@groups, name)
+    :bias_too_low => @bias.units * @groups.size < 1_000_000
+    :no_traits => @traits.is_empty()
+    :repeated_trait(name) => is_repeated(@traits.map(each => each.name), name)
+    :no_levels(name) => any each in @traits { each.name == name and each.levels.is_empty() }
+    :repeated_level(name, level) => any each in @traits {
+      each.name == name and is_repeated(each.levels, level)
+    }
+  }
+}
+
 pub fn Design.check(self) fails DesignError {
-  claim if succeeds { 2 <= @groups.size <= max_groups and has_no_repeats(@groups) }
+  claim succeeds == @is_sound()
+  claim if fails error { @has_fault(error) }
 
   if @groups.size < 2 { fail :too_few_groups }
   if @groups.size > max_groups { fail :too_many_groups }
@@ -106,11 +134,16 @@ pub spec fn has_no_repeats(names: [Text]) -> Bool {
   }
 }
 
+spec fn is_repeated(names: [Text], name: Str) -> Bool { names.count(each => each == name) > 1 }
+
 fn first_repeat(names: [Text]) -> Text? {
-  claim if result is none { has_no_repeats(names) }
+  claim (result is none) == has_no_repeats(names)
+  claim if result is some(name) { is_repeated(names, name) }
 
   var seen = Set<Text>()
-  for name in names {
+  for at, name in names {
+    invariant every each: Text { seen.has(each) == names[..at].has(each) }
+
     if not seen.add(name) { return name }
   }
 

@@ -29,6 +29,12 @@ test "the bias can't be below an even share" {
   expect Design { ..sample(), groups: ["a", "b", "c"], bias: 0.4 }.check() succeeds
 }
 
+test "a third has to be rounded up to be an even share of three" {
+  three = Design { ..sample(), groups: ["a", "b", "c"] }
+  expect Design { ..three, bias: 0.333334 }.check() succeeds
+  expect Design { ..three, bias: 0.333333 }.check() fails :bias_too_low
+}
+
 test "a design needs different traits, each with different levels" {
   age = Trait { name: "age", levels: ["young", "old"] }
   expect Design { ..sample(), traits: [] }.check() fails :no_traits
@@ -41,6 +47,14 @@ test "a design needs different traits, each with different levels" {
     ..sample(),
     traits: [Trait { ..age, levels: ["old", "old"] }],
   }.check() fails :repeated_level("age", "old")
+}
+
+test "a trait's name can't be used again with other levels, but its levels can be" {
+  var design = sample()
+  design.traits.push(Trait { name: "Age", levels: ["young", "old"] })
+  expect design.check() succeeds
+  design.traits.push(Trait { name: "age", levels: ["child"], weight: 2 })
+  expect design.check() fails :repeated_trait("age")
 }
 
 fn check_pairs(take pairs: List<(Text, Text)>) { sample().check_traits(Map.of_pairs(pairs)) }
