@@ -55,16 +55,44 @@ pub spec fn favors_best(scores: [Score], tickets: [Int], bias: Bias) -> Bool {
   }
 }
 
+// Whether no score is lower than this one.
+spec fn is_best(scores: [Score], score: Score) -> Bool {
+  every other in scores { score <= other }
+}
+
+spec fn best_count(scores: [Score]) -> Int { scores.count(score => is_best(scores, score)) }
+
+// Every group's chance, however many tie for best. A group that isn't best gets an even part of
+// what the bias leaves. The best groups split the bias and their own parts. If the bias is below an
+// even share, all of the groups get the same.
+pub spec fn has_chosen_odds(scores: [Score], tickets: [Int], bias: Bias) -> Bool {
+  others = scores.size - 1
+  tied = best_count(scores)
+  rest = 1_000_000 - bias.units
+  tickets.size == scores.size and every at, held in tickets {
+    if bias.units * scores.size < 1_000_000 {
+      held * scores.size == tickets.sum()
+    } else if is_best(scores, scores[at]) {
+      held * tied * others * 1_000_000 == (bias.units * others + rest * (tied - 1)) * tickets.sum()
+    } else {
+      held * others * 1_000_000 == rest * tickets.sum()
+    }
+  }
+}
+
 // Returns the number of tickets that each score gets.
 pub fn deal_tickets(scores: [Score], bias: Bias) -> List<Int> {
   require 1 <= scores.size <= max_groups
   claim is_fair(scores, result) and favors_best(scores, result, bias)
+  claim has_chosen_odds(scores, result, bias)
   claim result.sum() <= draw_count
 
   best = scores.min() else panic("there's at least one score")
   tied = scores.count(score => score == best)
   shares = shares_of(bias, scores.size, tied)
   tickets = scores.map(score => if score == best { shares.best } else { shares.other })
+  prove every score in scores { is_best(scores, score) == (score == best) }
+  prove best_count(scores) == tied
   prove tickets.sum() == shares.total(scores.size, tied)
   prove every at in 0..scores.size {
     if is_sole_best(scores, at) { scores[at] == best and tied == 1 }
@@ -87,6 +115,18 @@ fn shares_of(bias: Bias, groups: GroupCount, tied: GroupCount) -> Shares {
   claim 0 < result.other <= result.best and result.total(groups, tied) <= draw_count
   claim if tied == 1 < groups and bias.units * groups >= certainty {
     result.best * certainty == bias.units * result.total(groups, tied)
+  }
+
+  claim if bias.units * groups < certainty {
+    result.best == result.other
+  } else {
+    result.best * tied * (groups - 1) * certainty
+      == (bias.units * (groups - 1) + (certainty - bias.units) * (tied - 1))
+        * result.total(groups, tied)
+  }
+
+  claim if tied < groups and bias.units * groups >= certainty {
+    result.other * (groups - 1) * certainty == (certainty - bias.units) * result.total(groups, tied)
   }
 
   // A bias that's below an even share would favor the worse groups.
@@ -134,4 +174,21 @@ pub proof fn every_holder_can_win(tickets: [Int], at: Int, draw: Draw) {
   require every held in tickets { held > 0 }
   require draw.units == first_draw_for(tickets, at)
   claim every other in 0..tickets.size { lands_on(draw, tickets, other) == (other == at) }
+}
+
+// A tie doesn't cancel the bias. If it's above an even share, then a best group is always likelier
+// than a worse one, and the best groups together have at least the bias.
+pub proof fn ties_keep_the_bias(
+  scores: [Score],
+  tickets: [Int],
+  bias: Bias,
+  best: Int,
+  worse: Int,
+) {
+  require is_fair(scores, tickets), has_chosen_odds(scores, tickets, bias)
+  require 0 <= best < scores.size, 0 <= worse < scores.size
+  require is_best(scores, scores[best]), scores[best] < scores[worse]
+  require bias.units * scores.size > 1_000_000
+  claim tickets[best] > tickets[worse]
+  claim best_count(scores) * tickets[best] * 1_000_000 >= bias.units * tickets.sum()
 }

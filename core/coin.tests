@@ -11,6 +11,15 @@ test "two best groups each beat a third, though half of the bias is less than wh
   expect deal_tickets([0, 0, 1], 0.6) == [1_600_000, 1_600_000, 800_000]
 }
 
+test "groups that tie for best pool their shares, wherever they stand" {
+  expect deal_tickets([2, 7, 2, 3, 2], 0.8) == [3_600_000, 600_000, 3_600_000, 600_000, 3_600_000]
+  expect deal_tickets([7, 7, 2], 0.8) == [200_000, 200_000, 1_600_000]
+}
+
+test "the weakest bias still favors the groups that tie for best" {
+  expect deal_tickets([0, 0, 1], 0.333334) == [1_333_334, 1_333_334, 1_333_332]
+}
+
 test "a bias below an even share gives even odds" { expect deal_tickets([0, 1], 0.4) == [1, 1] }
 
 test pick {

@@ -1,6 +1,7 @@
 // Minimization itself: scores each open group for a newcomer, and lets the coin choose one.
 import ./coin {
-  Bias, Draw, Score, deal_tickets, draw_count, favors_best, is_fair, lands_on, max_groups, pick,
+  Bias, Draw, Score, deal_tickets, draw_count, favors_best, has_chosen_odds, is_fair, lands_on,
+  max_groups, pick,
 }
 import ./design { Design, Trait, Traits }
 import ./imbalance { Measure, fuller_is_never_more_even, imbalance_after, imbalances }
@@ -25,6 +26,7 @@ pub spec fn Decision.follows_coin(self, bias: Bias) -> Bool {
   tickets = @odds.map(odds => odds.tickets)
   is_fair(scores, tickets)
     and favors_best(scores, tickets, bias)
+    and has_chosen_odds(scores, tickets, bias)
     and tickets.sum() <= draw_count
     and any at, odds in @odds { odds.group == @group and lands_on(@draw, tickets, at) }
 }
