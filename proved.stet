@@ -1,7 +1,7 @@
 // Laws about what must never happen to an experimenter, which don't restate how scores and odds are
 // worked out. This file is only here for its proofs, and the package's users can't import it.
 import ./core/coin { every_holder_can_win }
-import ./core/decision { fuller_never_scores_better }
+import ./core/decision { fuller_never_scores_better, is_share }
 import ./minimization { Draw, Traits, Trial, draw_count }
 
 // The coin never pushes toward imbalance. If one group has no more active subjects than another at
@@ -53,4 +53,22 @@ pub fn every_open_group_can_be_drawn(trial: Trial, id: Str, traits: Traits, at: 
   prove second.odds.map(odds => odds.tickets) == tickets
   proof every_holder_can_win(tickets, at, draw)
   second.group == trial.open_groups()[at]
+}
+
+// `chance_of` tells the truth about a real decision. It's the share of the tickets that an open
+// group held, which is above 0, and it's 0 for any other name.
+pub fn chance_is_as_recorded(
+  edit trial: Trial,
+  id: Str,
+  traits: Traits,
+  draw: Draw,
+  group: Str,
+) -> ProofOnly<Bool> {
+  claim result
+
+  open = trial.open_groups()
+  decision = trial.assign(id, traits, draw) catch _ { return proof_only(true) }
+  chance = decision.chance_of(group)
+  at = open.find(group) else return proof_only(chance == 0.0)
+  proof_only(is_share(chance, decision.odds[at].tickets, decision.odds.sum(odds => odds.tickets)))
 }

@@ -3,7 +3,7 @@ import ./coin {
   Bias, Draw, Score, deal_tickets, draw_count, favors_best, has_chosen_odds, is_fair, lands_on,
   max_groups, pick,
 }
-import ./design { Design, Trait, Traits }
+import ./design { Design, Trait, Traits, has_no_repeats }
 import ./imbalance { Measure, fuller_is_never_more_even, imbalance_after, imbalances }
 import ./roster { Cell, Roster, Subject, recount }
 
@@ -15,8 +15,31 @@ pub data Decision { subject: Text, traits: Traits, odds: List<Odds>, draw: Draw,
 
 // The probability that the subject had of being placed in a group. It's 0 if that wasn't open.
 pub fn Decision.chance_of(self, group: Str) -> F64 {
+  claim if not @odds.any(odds => odds.group == group) { result == 0.0 }
+  claim if @is_lottery() {
+    every odds in @odds {
+      if odds.group == group {
+        is_share(result, odds.tickets, @odds.sum(each => each.tickets))
+      }
+    }
+  }
+
   own = @odds.first_where(odds => odds.group == group) else return 0.0
-  F64(own.tickets) / @odds.sum(odds => F64(odds.tickets))
+
+  // A log that hasn't been replayed can hold any tickets, whose sum may not fit in an Int.
+  F64(own.tickets) / F64(@odds.sum(odds => i128(odds.tickets)))
+}
+
+// Whether each group is listed once and holds some tickets, and there's a draw for every ticket.
+pub spec fn Decision.is_lottery(self) -> Bool {
+  has_no_repeats(@odds.map(odds => odds.group))
+    and (every odds in @odds { odds.tickets > 0 })
+    and @odds.sum(odds => odds.tickets) <= draw_count
+}
+
+// Whether a float is this part of the whole, as a division rounds it. That's never down to 0.
+pub spec fn is_share(chance: F64, part: Int, whole: Int) -> Bool {
+  0 < part <= whole <= draw_count and chance == F64(part) / F64(whole) and 0.0 < chance <= 1.0
 }
 
 // Whether the odds are the coin's for the recorded scores, and the group is the one that the draw

@@ -48,3 +48,16 @@ test "a group's chance is its share of the tickets" {
   expect decision.chance_of("a") == 0.2 and decision.chance_of("b") == 0.8
   expect decision.chance_of("c") == 0.0
 }
+
+test "a chance is read without overflow, whatever tickets an unchecked log holds" {
+  var decision = place_newcomer(design_by(:variance), 0.5)
+  for edit odds in decision.odds { odds.tickets = Int.max_value() }
+  expect decision.chance_of("a") == 0.5
+}
+
+test "the smallest chance that a design allows isn't rounded to 0" {
+  groups = List.filled_by(max_groups, at => if at == 0 { Text("a") } else { "other {at}" })
+  design = Design { ..design_by(:range), groups, bias: 0.999999 }
+  decision = decide(design, uneven_roster(), groups, "ed", person("old", "south"), 0)
+  expect decision.chance_of("a") == 1.0 / 29_999_000_000.0 and decision.group == "a"
+}
