@@ -161,9 +161,9 @@ pub fn pick(tickets: [Int], draw: Draw) -> Size {
   panic("a draw is below 1, so someone holds its ticket")
 }
 
-// The units of the lowest draw that reaches a holder's tickets.
+// The units of the lowest draw that reaches a holder's tickets, or passes the last holder's.
 pub spec fn first_draw_for(tickets: [Int], at: Int) -> Int {
-  require 0 <= at < tickets.size, tickets.sum() > 0
+  require 0 <= at <= tickets.size, tickets.sum() > 0
 
   (tickets[..at].sum() * draw_count + tickets.sum() - 1) / tickets.sum()
 }
@@ -174,6 +174,20 @@ pub proof fn every_holder_can_win(tickets: [Int], at: Int, draw: Draw) {
   require every held in tickets { held > 0 }
   require draw.units == first_draw_for(tickets, at)
   claim every other in 0..tickets.size { lands_on(draw, tickets, other) == (other == at) }
+}
+
+// The recorded odds are the real ones. The draws that pick a holder are one unbroken run, whose
+// length is less than one draw away from the holder's share of all the draws.
+pub proof fn draws_match_tickets(tickets: [Int], at: Int) {
+  require 0 <= at < tickets.size, tickets.sum() > 0
+  require every held in tickets { held > 0 }
+
+  spec from = first_draw_for(tickets, at)
+  spec to = first_draw_for(tickets, at + 1)
+
+  claim 0 <= from <= to <= draw_count
+  claim every draw: Draw { lands_on(draw, tickets, at) == (from <= draw.units < to) }
+  claim ((to - from) * tickets.sum() - tickets[at] * draw_count).abs() < tickets.sum()
 }
 
 // A tie doesn't cancel the bias. If it's above an even share, then a best group is always likelier
