@@ -12,6 +12,7 @@ import ./core/audit
 import ./core/coin
 import ./core/decision { decide }
 import ./core/design as designs { has_no_repeats }
+import ./core/history { is_closed_after, open_after, subjects_after }
 import ./core/imbalance
 import ./core/roster { Cell, Roster, recount }
 
@@ -97,6 +98,10 @@ pub ReplayError is Shown {
 pub type Trial { pub readonly log: AuditLog, roster: Roster, closed: Set<Text> }
   claim @log.design.is_sound()
 
+  // The log tells the whole story: the subjects and the closed groups are just what it says.
+  claim identical(SpecMap.of(@roster.subjects), subjects_after(@log.entries))
+  claim every group: Text { @closed.has(group) == is_closed_after(@log.entries, group) }
+
   // Every decision in the log had fair odds, and its subject is still in the group that it drew.
   claim every entry in @log.entries {
     if entry is :assigned(made) {
@@ -139,6 +144,7 @@ pub fn Trial.is_open(self, group: Str) -> Bool {
 pub fn Trial.open_groups(self) -> List<Text> {
   claim every group: Text { result.has(group) == @is_open(group) }
   claim has_no_repeats(result)
+  claim result == open_after(@log.design, @log.entries)
 
   @log.design.groups.filter(group => not @closed.has(group))
 }
@@ -271,11 +277,12 @@ pub fn Trial.reopen(edit self, group: Str) fails Refusal {
 // Checks a log by making each of its decisions again, and returns the trial that it describes,
 // ready to carry on. It fails at the first entry that a trial wouldn't have written.
 pub fn Trial.replay(log: AuditLog) -> Trial fails ReplayError {
-  claim if succeeds { result.log == log }
+  claim if succeeds { identical(result.log, log) }
 
   var trial = Trial.new(log.design) catch error { fail :bad_design(error) }
   for at, entry in log.entries {
-    invariant identical(trial.log.design, log.design) and trial.log.entries == log.entries[..at]
+    invariant identical(trial.log.design, log.design)
+    invariant identical(trial.log.entries, log.entries[..at])
 
     trial.redo(entry) catch refusal { fail :refused(at, refusal) }
     if trial.log.entries[at] is :assigned(expected) and entry != :assigned(expected) {

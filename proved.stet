@@ -2,6 +2,7 @@
 // worked out. This file is only here for its proofs, and the package's users can't import it.
 import ./core/coin { every_holder_can_win }
 import ./core/decision { fuller_never_scores_better, is_share }
+import ./core/roster { Cell }
 import ./minimization { Draw, Traits, Trial, draw_count }
 
 // The coin never pushes toward imbalance. If one group has no more active subjects than another at
@@ -71,4 +72,18 @@ pub fn chance_is_as_recorded(
   chance = decision.chance_of(group)
   at = open.find(group) else return proof_only(chance == 0.0)
   proof_only(is_share(chance, decision.odds[at].tickets, decision.odds.sum(odds => odds.tickets)))
+}
+
+// A replay rebuilds the trial that wrote the log. It has the same subjects in the same order, with
+// the same groups, traits and withdrawals, and it has the same open groups and tallies.
+pub proof fn replay_rebuilds_the_trial(trial: Trial) {
+  claim if Trial.replay(trial.log) returns rebuilt {
+    rebuilt.log == trial.log
+      and identical(rebuilt.subjects().entry_list(), trial.subjects().entry_list())
+      and rebuilt.open_groups() == trial.open_groups()
+      and every cell: Cell {
+        rebuilt.tally(cell.group, cell.trait_name, cell.level)
+          == trial.tally(cell.group, cell.trait_name, cell.level)
+      }
+  }
 }

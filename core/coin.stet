@@ -80,11 +80,24 @@ pub spec fn has_chosen_odds(scores: [Score], tickets: [Int], bias: Bias) -> Bool
   }
 }
 
+// The very numbers that a log records for those odds. A replay compares them exactly, so dealing
+// the same odds in other numbers would make every saved log fail.
+pub spec fn tickets_for(scores: [Score], bias: Bias) -> [Int] {
+  scores.map(score => ticket_count(scores.size, best_count(scores), is_best(scores, score), bias))
+}
+
+spec fn ticket_count(groups: Int, tied: Int, is_among_best: Bool, bias: Bias) -> Int {
+  if tied == groups or bias.units * groups < 1_000_000 { return 1 }
+  rest = 1_000_000 - bias.units
+  if is_among_best { bias.units * (groups - 1) + rest * (tied - 1) } else { rest * tied }
+}
+
 // Returns the number of tickets that each score gets.
 pub fn deal_tickets(scores: [Score], bias: Bias) -> List<Int> {
   require 1 <= scores.size <= max_groups
   claim is_fair(scores, result) and favors_best(scores, result, bias)
   claim has_chosen_odds(scores, result, bias)
+  claim result == tickets_for(scores, bias)
   claim result.sum() <= draw_count
 
   best = scores.min() else panic("there's at least one score")
@@ -112,6 +125,8 @@ spec fn Shares.total(self, groups: Int, tied: Int) -> Int {
 // what's left. Each tied group gets the average of that, over which of them is the favorite.
 fn shares_of(bias: Bias, groups: GroupCount, tied: GroupCount) -> Shares {
   require tied <= groups
+  claim result.best == ticket_count(groups, tied, true, bias)
+  claim result.other == ticket_count(groups, tied, false, bias)
   claim 0 < result.other <= result.best and result.total(groups, tied) <= draw_count
   claim if tied == 1 < groups and bias.units * groups >= certainty {
     result.best * certainty == bias.units * result.total(groups, tied)

@@ -1,7 +1,7 @@
 // Minimization itself: scores each open group for a newcomer, and lets the coin choose one.
 import ./coin {
   Bias, Draw, Score, deal_tickets, draw_count, favors_best, has_chosen_odds, is_fair, lands_on,
-  max_groups, pick,
+  max_groups, pick, tickets_for,
 }
 import ./design { Design, Trait, Traits, has_no_repeats }
 import ./imbalance { Measure, fuller_is_never_more_even, imbalance_after, imbalances }
@@ -47,7 +47,8 @@ pub spec fn is_share(chance: F64, part: Int, whole: Int) -> Bool {
 pub spec fn Decision.follows_coin(self, bias: Bias) -> Bool {
   scores = @odds.map(odds => odds.score)
   tickets = @odds.map(odds => odds.tickets)
-  is_fair(scores, tickets)
+  tickets == tickets_for(scores, bias)
+    and is_fair(scores, tickets)
     and favors_best(scores, tickets, bias)
     and has_chosen_odds(scores, tickets, bias)
     and tickets.sum() <= draw_count

@@ -32,6 +32,7 @@ pub fn Roster.tally(self, cell: Cell) -> Int {
 
 // Adds a subject, or replaces the one that has this id.
 pub fn Roster.put(edit self, id: Str, take subject: Subject) {
+  claim identical(SpecMap.of(@subjects), SpecMap.of(old @subjects).with_entry(id, old subject))
   claim identical(@subjects.get(id), some(old subject))
   claim every other: Text {
     other == id or identical(@subjects.get(other), (old @subjects).get(other))

@@ -130,6 +130,12 @@ fn step_in_both(edit trial: Trial, edit model: Model, step: Step) {
 fn expect_agreement(trial: Trial, model: Model) {
   expect trial.subjects().keys() == model.members.map(member => "{member.id}")
   expect model.members.all(member => trial.group_of("{member.id}") == member.group.name)
+  for member in model.members {
+    subject = trial.subjects()["{member.id}"]
+    expect subject.traits == person(member.age.name, member.site.name)
+    expect subject.is_active == member.is_active
+  }
+
   for group in Group.all {
     expect trial.is_open(group.name) == not model.closed.has(group)
     for age in Age.all {
