@@ -12,7 +12,7 @@ import ./core/audit
 import ./core/coin
 import ./core/decision { decide }
 import ./core/design as designs { has_no_repeats }
-import ./core/history { is_closed_after, open_after, subjects_after }
+import ./core/history { follows_method, is_closed_after, open_after, subjects_after }
 import ./core/imbalance
 import ./core/roster { Cell, Roster, recount }
 
@@ -102,6 +102,9 @@ pub type Trial { pub readonly log: AuditLog, roster: Roster, closed: Set<Text> }
   claim identical(SpecMap.of(@roster.subjects), subjects_after(@log.entries))
   claim every group: Text { @closed.has(group) == is_closed_after(@log.entries, group) }
 
+  // Every entry is one that the method allows after those before it.
+  claim follows_method(@log.design, @log.entries)
+
   // Every decision in the log had fair odds, and its subject is still in the group that it drew.
   claim every entry in @log.entries {
     if entry is :assigned(made) {
@@ -153,7 +156,7 @@ pub fn Trial.open_groups(self) -> List<Text> {
 // doesn't have one of these names, so that a misspelling doesn't pass for a count of 0.
 pub fn Trial.tally(self, group: Str, trait_name: Str, level: Str) -> Int? {
   claim if result is some(count) {
-    count == recount(@subjects(), Cell { group, trait_name, level })
+    count == recount(SpecMap.of(@subjects()), Cell { group, trait_name, level })
   }
 
   claim (result is not none)
@@ -179,7 +182,11 @@ pub fn Trial.assign(edit self, id: Str, traits: Traits, draw: Draw) -> Decision 
     result.subject == id
       and identical(result.traits, traits)
       and result.draw == draw
-      and result.is_scored_from(@log.design, (old self).subjects(), (old self).open_groups())
+      and result.is_scored_from(
+        @log.design,
+        SpecMap.of((old self).subjects()),
+        (old self).open_groups(),
+      )
       and result.follows_coin(@log.design.bias)
   }
 
@@ -277,7 +284,9 @@ pub fn Trial.reopen(edit self, group: Str) fails Refusal {
 // Checks a log by making each of its decisions again, and returns the trial that it describes,
 // ready to carry on. It fails at the first entry that a trial wouldn't have written.
 pub fn Trial.replay(log: AuditLog) -> Trial fails ReplayError {
-  claim if succeeds { identical(result.log, log) }
+  claim if succeeds {
+    identical(result.log, log) and follows_method(log.design, log.entries)
+  }
 
   var trial = Trial.new(log.design) catch error { fail :bad_design(error) }
   for at, entry in log.entries {

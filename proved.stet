@@ -29,7 +29,7 @@ pub fn emptier_is_never_disfavored(
   decision = trial.assign(id, traits, draw) catch _ { return true }
   proof fuller_never_scores_better(
     (old trial).log.design,
-    (old trial).subjects(),
+    SpecMap.of((old trial).subjects()),
     open,
     traits,
     emptier,

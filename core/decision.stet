@@ -59,7 +59,7 @@ pub spec fn Decision.follows_coin(self, bias: Bias) -> Bool {
 pub spec fn Decision.is_scored_from(
   self,
   design: Design,
-  subjects: Map<Text, Subject>,
+  subjects: SpecMap<Text, Subject>,
   open: [Text],
 ) -> Bool {
   @odds.size == open.size and every at, odds in @odds {
@@ -71,7 +71,7 @@ pub spec fn Decision.is_scored_from(
 // active subjects at the newcomer's level would then be spread, times the trait's weight.
 pub spec fn score_of(
   design: Design,
-  subjects: Map<Text, Subject>,
+  subjects: SpecMap<Text, Subject>,
   open: [Text],
   traits: Traits,
   at: Int,
@@ -82,7 +82,7 @@ pub spec fn score_of(
 spec fn trait_score(
   balanced: Trait,
   measure: Measure,
-  subjects: Map<Text, Subject>,
+  subjects: SpecMap<Text, Subject>,
   open: [Text],
   traits: Traits,
   at: Int,
@@ -103,7 +103,7 @@ pub fn decide(
 ) -> Decision {
   require 1 <= open.size <= max_groups
   claim result.subject == subject and identical(result.traits, traits) and result.draw == draw
-  claim result.is_scored_from(design, roster.subjects, open)
+  claim result.is_scored_from(design, SpecMap.of(roster.subjects), open)
   claim result.follows_coin(design.bias) and open.has(result.group)
 
   scores = score_groups(design, roster, open, traits)
@@ -122,7 +122,7 @@ fn score_groups(design: Design, roster: Roster, open: [Text], traits: Traits) ->
   require not open.is_empty()
   claim result.size == open.size
   claim every at in 0..open.size {
-    result[at] == score_of(design, roster.subjects, open, traits, at)
+    result[at] == score_of(design, SpecMap.of(roster.subjects), open, traits, at)
   }
 
   parts = design.traits.map(each => trait_scores(each, design.measure, roster, open, traits))
@@ -140,7 +140,7 @@ fn trait_scores(
   require not open.is_empty()
   claim result.size == open.size
   claim every at in 0..open.size {
-    result[at] == trait_score(balanced, measure, roster.subjects, open, traits, at)
+    result[at] == trait_score(balanced, measure, SpecMap.of(roster.subjects), open, traits, at)
   }
 
   level = traits.get(balanced.name) else panic("a newcomer's traits are checked first")
@@ -150,7 +150,7 @@ fn trait_scores(
 
 pub proof fn fuller_never_scores_better(
   design: Design,
-  subjects: Map<Text, Subject>,
+  subjects: SpecMap<Text, Subject>,
   open: [Text],
   traits: Traits,
   emptier: Int,

@@ -35,3 +35,25 @@ pub spec fn is_closed_after(entries: [Entry], group: Str) -> Bool {
 pub spec fn open_after(design: Design, entries: [Entry]) -> [Text] {
   design.groups.filter(group => not is_closed_after(entries, group))
 }
+
+// Whether the method allows this entry after the earlier ones. A decision has to have the scores
+// that a recount of those gives, the coin's odds for them, and the group that its draw lands on.
+pub spec fn may_follow(design: Design, earlier: [Entry], entry: Entry) -> Bool {
+  subjects = subjects_after(earlier)
+  match entry {
+    :assigned(made) => not subjects.has(made.subject)
+      and design.describes(made.traits)
+      and made.is_scored_from(design, subjects, open_after(design, earlier))
+      and made.follows_coin(design.bias)
+    :corrected(correction) =>
+      subjects.has(correction.subject) and design.describes(correction.traits)
+    :withdrawn(id) => subjects.get(id) is some(subject) and subject.is_active
+    :closed(group) => design.groups.has(group) and not is_closed_after(earlier, group)
+    :reopened(group) => design.groups.has(group) and is_closed_after(earlier, group)
+  }
+}
+
+// Whether each entry is one that the method allows after those before it.
+pub spec fn follows_method(design: Design, entries: [Entry]) -> Bool {
+  every at, entry in entries { may_follow(design, entries[..at], entry) }
+}

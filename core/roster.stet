@@ -8,10 +8,12 @@ pub data Cell { group: Text, trait_name: Text, level: Text }
 
 pub type Roster { pub readonly subjects: Map<Text, Subject>, tallies: Map<Cell, Int> }
   // Tallies always equal a recount of the active subjects.
-  claim every cell: Cell { (@tallies.get(cell) else 0) == recount(@subjects, cell) }
+  claim every cell: Cell {
+    (@tallies.get(cell) else 0) == recount(SpecMap.of(@subjects), cell)
+  }
 
-pub spec fn recount(subjects: Map<Text, Subject>, cell: Cell) -> Int {
-  subjects.values().count(subject => subject.counts_in(cell))
+pub spec fn recount(subjects: SpecMap<Text, Subject>, cell: Cell) -> Int {
+  subjects.entry_list().count(entry => entry.value.counts_in(cell))
 }
 
 spec fn Subject.counts_in(self, cell: Cell) -> Bool {
@@ -25,7 +27,7 @@ pub fn Roster.new() -> Roster {
 }
 
 pub fn Roster.tally(self, cell: Cell) -> Int {
-  claim result == recount(@subjects, cell)
+  claim result == recount(SpecMap.of(@subjects), cell)
 
   @tallies.get(cell) else 0  // A cell has no entry until somebody is counted in it.
 }

@@ -37,6 +37,20 @@ test "changed odds, or inputs that don't lead to them, are caught" {
   expect Trial.replay(log) fails :wrong_decision(5, _)
 }
 
+test "made-up scores are caught, even with the odds and the group that they'd give" {
+  shifted = with_cy_changed((edit made) => {
+    for edit odds in made.odds { odds.score += 1 }
+  })
+
+  swapped = with_cy_changed((edit made) => {
+    made.odds.reverse()
+    made.odds[0].group = "a"
+    made.odds[1].group = "b"
+  })
+
+  expect Trial.replay(each(shifted, swapped)) fails :wrong_decision(5, _)
+}
+
 test "dropping a correction, a closing or a withdrawal shows in the next decision" {
   var log = copy busy_trial().log
   _ = log.entries.remove(each(2, 3, 4))
