@@ -10,9 +10,9 @@ pub module
 
 import ./core/audit
 import ./core/coin
-import ./core/decision { decide }
+import ./core/decision { decide, only_one_decision_is_right }
 import ./core/design as designs { has_no_repeats }
-import ./core/history { follows_method, is_closed_after, open_after, subjects_after }
+import ./core/history { follows_method, is_closed_after, may_follow, open_after, subjects_after }
 import ./core/imbalance
 import ./core/roster { Cell, Roster, recount }
 
@@ -284,9 +284,11 @@ pub fn Trial.reopen(edit self, group: Str) fails Refusal {
 // Checks a log by making each of its decisions again, and returns the trial that it describes,
 // ready to carry on. It fails at the first entry that a trial wouldn't have written.
 pub fn Trial.replay(log: AuditLog) -> Trial fails ReplayError {
-  claim if succeeds {
-    identical(result.log, log) and follows_method(log.design, log.entries)
-  }
+  claim succeeds == (log.design.is_sound() and follows_method(log.design, log.entries))
+  claim if succeeds { identical(result.log, log) }
+
+  // An error points at the first thing that's wrong.
+  claim if fails error { error.is_first_fault_of(log) }
 
   var trial = Trial.new(log.design) catch error { fail :bad_design(error) }
   for at, entry in log.entries {
@@ -304,13 +306,40 @@ pub fn Trial.replay(log: AuditLog) -> Trial fails ReplayError {
 
 // Makes the call that an entry records. It doesn't look at a decision's scores, odds or group.
 fn Trial.redo(edit self, entry: Entry) fails Refusal {
+  claim if may_follow(@log.design, old @log.entries, entry) {
+    succeeds and @has_logged(old self, entry)
+  }
+
   match entry {
-    :assigned(made) => _ = @assign(made.subject, made.traits, made.draw)
+    :assigned(made) => {
+      spec earlier = @log.entries
+      again = @assign(made.subject, made.traits, made.draw)
+      prove if may_follow(@log.design, earlier, entry) { identical(again, made) } by {
+        open = open_after(@log.design, earlier)
+        only_one_decision_is_right(@log.design, subjects_after(earlier), open, again, made)
+      }
+    }
     :corrected(correction) => @correct(correction.subject, correction.traits)
     :withdrawn(id) => @withdraw(id)
     :closed(group) => @close(group)
     :reopened(group) => @reopen(group)
   }
+}
+
+// Whether the error is about something that's wrong in the log, and all is well before that.
+spec fn ReplayError.is_first_fault_of(self, log: AuditLog) -> Bool {
+  match self {
+    :bad_design(error) => log.design.has_fault(error)
+    :refused(at, _) => is_first_wrong_entry(log, at)
+    :wrong_decision(at, expected) => is_first_wrong_entry(log, at)
+      and may_follow(log.design, log.entries[..at], :assigned(expected))
+  }
+}
+
+spec fn is_first_wrong_entry(log: AuditLog, at: Size) -> Bool {
+  at < log.entries.size
+    and follows_method(log.design, log.entries[..at])
+    and not may_follow(log.design, log.entries[..at], log.entries[at])
 }
 
 // Whether the log is an earlier trial's, with one more entry.

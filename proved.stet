@@ -74,16 +74,22 @@ pub fn chance_is_as_recorded(
   proof_only(is_share(chance, decision.odds[at].tickets, decision.odds.sum(odds => odds.tickets)))
 }
 
-// A replay rebuilds the trial that wrote the log. It has the same subjects in the same order, with
-// the same groups, traits and withdrawals, and it has the same open groups and tallies.
-pub proof fn replay_rebuilds_the_trial(trial: Trial) {
-  claim if Trial.replay(trial.log) returns rebuilt {
-    rebuilt.log == trial.log
-      and identical(rebuilt.subjects().entry_list(), trial.subjects().entry_list())
-      and rebuilt.open_groups() == trial.open_groups()
-      and every cell: Cell {
-        rebuilt.tally(cell.group, cell.trait_name, cell.level)
-          == trial.tally(cell.group, cell.trait_name, cell.level)
-      }
-  }
+// A real log always replays, and rebuilds the trial that wrote it. That has the same subjects in
+// the same order, with the same groups, traits and withdrawals, and the same open groups and
+// tallies.
+pub fn replay_rebuilds_the_trial(trial: Trial) -> ProofOnly<Bool> {
+  claim result
+
+  rebuilt = Trial.replay(trial.log) catch _ { return proof_only(false) }
+  proof_only(is_same_trial(rebuilt, trial))
+}
+
+spec fn is_same_trial(a: Trial, b: Trial) -> Bool {
+  a.log == b.log
+    and identical(a.subjects().entry_list(), b.subjects().entry_list())
+    and a.open_groups() == b.open_groups()
+    and every cell: Cell {
+      a.tally(cell.group, cell.trait_name, cell.level)
+        == b.tally(cell.group, cell.trait_name, cell.level)
+    }
 }

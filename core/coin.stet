@@ -191,6 +191,15 @@ pub proof fn every_holder_can_win(tickets: [Int], at: Int, draw: Draw) {
   claim every other in 0..tickets.size { lands_on(draw, tickets, other) == (other == at) }
 }
 
+pub proof fn only_one_holder_wins(tickets: [Int], draw: Draw) {
+  require every held in tickets { held > 0 }
+  claim every i in 0..tickets.size {
+    every j in 0..tickets.size {
+      if lands_on(draw, tickets, i) and lands_on(draw, tickets, j) { i == j }
+    }
+  }
+}
+
 // The recorded odds are the real ones. The draws that pick a holder are one unbroken run, whose
 // length is less than one draw away from the holder's share of all the draws.
 pub proof fn draws_match_tickets(tickets: [Int], at: Int) {

@@ -1,7 +1,7 @@
 // Minimization itself: scores each open group for a newcomer, and lets the coin choose one.
 import ./coin {
   Bias, Draw, Score, deal_tickets, draw_count, favors_best, has_chosen_odds, is_fair, lands_on,
-  max_groups, pick, tickets_for,
+  max_groups, only_one_holder_wins, pick, tickets_for,
 }
 import ./design { Design, Trait, Traits, has_no_repeats }
 import ./imbalance { Measure, fuller_is_never_more_even, imbalance_after, imbalances }
@@ -174,4 +174,26 @@ pub proof fn fuller_never_scores_better(
       fuller_is_never_more_even(counts, emptier, fuller, design.measure)
     }
   }
+}
+
+// The method leaves no choice. A newcomer and a draw have only one right decision.
+pub proof fn only_one_decision_is_right(
+  design: Design,
+  subjects: SpecMap<Text, Subject>,
+  open: [Text],
+  a: Decision,
+  b: Decision,
+) {
+  require a.subject == b.subject, identical(a.traits, b.traits), a.draw == b.draw
+  require a.is_scored_from(design, subjects, open), a.follows_coin(design.bias)
+  require b.is_scored_from(design, subjects, open), b.follows_coin(design.bias)
+  claim identical(a, b)
+
+  tickets = a.odds.map(odds => odds.tickets)
+  prove a.odds.map(odds => odds.score) == b.odds.map(odds => odds.score)
+  prove tickets == b.odds.map(odds => odds.tickets)
+  prove every at in 0..open.size { a.odds[at] == b.odds[at] }
+  prove a.odds == b.odds
+  only_one_holder_wins(tickets, a.draw)
+  prove a.group == b.group
 }

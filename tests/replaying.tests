@@ -64,6 +64,14 @@ test "an entry that a trial would refuse is caught" {
   )
 }
 
+test "of two wrong entries, the first is reported" {
+  var log = with_cy_changed((edit made) => made.group = "b")
+  log.entries.push(:withdrawn("nobody"))
+  expect Trial.replay(log) fails :wrong_decision(5, _)
+  log.entries[3] = :reopened("c")
+  expect Trial.replay(log) fails :refused(3, :already_open("c"))
+}
+
 test "a changed design is caught" {
   var log = copy busy_trial().log
   log.design.bias = 0.7
