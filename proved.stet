@@ -1,9 +1,10 @@
 // Laws about what must never happen to an experimenter, which don't restate how scores and odds are
 // worked out. This file is only here for its proofs, and the package's users can't import it.
+import ./core/audit { copy_is_same_log }
 import ./core/coin { every_holder_can_win }
-import ./core/decision { fuller_never_scores_better, is_share }
+import ./core/decision { fuller_never_scores_better, is_share, only_one_decision_is_right }
 import ./core/roster { Cell }
-import ./minimization { Draw, Traits, Trial, draw_count }
+import ./minimization { AuditLog, Draw, Traits, Trial, draw_count }
 
 // The coin never pushes toward imbalance. If one group has no more active subjects than another at
 // each of the newcomer's levels, then its odds are at least as good.
@@ -92,4 +93,37 @@ spec fn is_same_trial(a: Trial, b: Trial) -> Bool {
       a.tally(cell.group, cell.trait_name, cell.level)
         == b.tally(cell.group, cell.trait_name, cell.level)
     }
+}
+
+// The same goes for a log that's saved as JSON and read back, as it is for an audit or a restart.
+pub fn saved_log_rebuilds_the_trial(trial: Trial) -> ProofOnly<Bool> {
+  claim result
+
+  log = AuditLog.from_json(trial.log.to_json()) catch _ { return proof_only(false) }
+  proof copy_is_same_log(log, trial.log)
+  rebuilt = Trial.replay(log) catch _ { return proof_only(false) }
+  proof_only(is_same_trial(rebuilt, trial))
+}
+
+// Stopping and resuming never changes who goes where. The rebuilt trial takes or refuses the next
+// newcomer just as the original would, with the same odds and the same group.
+pub fn resumed_trial_decides_alike(trial: Trial, id: Str, traits: Traits, draw: Draw) -> Bool {
+  claim result
+
+  var original = copy trial
+  var resumed = Trial.replay(trial.log) catch _ { return false }
+  first = original.assign(id, traits, draw) catch _ {
+    _ = resumed.assign(id, traits, draw) catch _ { return true }
+    return false
+  }
+
+  second = resumed.assign(id, traits, draw) catch _ { return false }
+  proof only_one_decision_is_right(
+    trial.log.design,
+    SpecMap.of(trial.subjects()),
+    trial.open_groups(),
+    first,
+    second,
+  )
+  first == second
 }

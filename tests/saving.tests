@@ -1,6 +1,6 @@
 import json
 import minimization { AuditLog, Trial }
-import ./samples { busy_trial }
+import ./samples { busy_trial, person, sample_design }
 
 // Its scores and odds were worked out by hand. Logs like it have to replay in every later version.
 const saved: Str = embed "busy_trial.json"
@@ -22,6 +22,13 @@ test "a log still replays after another program respells its numbers and reorder
   expect Trial.replay(AuditLog.from_json(respelled)).log == busy_trial().log
 }
 
+test "a subject's id survives saving, whatever characters it has" (id: Text) {
+  var trial = Trial.new(sample_design())
+  _ = trial.assign(id, person("old", "north"), 0)
+  trial.withdraw(id)
+  expect Trial.replay(AuditLog.from_json(trial.log.to_json())).subjects() == trial.subjects()
+}
+
 test "a number out of range, or a field that wouldn't be checked, is refused" {
   (good, bad) = each(
     ("0.250000000000000", "1"),
@@ -30,6 +37,9 @@ test "a number out of range, or a field that wouldn't be checked, is refused" {
     (`"weight": 1`, `"weight": 0`),
     (`"subject": "cy"`, `"subject": "cy", "group": "b"`),
     (`"subject": "cy"`, `"subject": "cy", "chance": 0.5`),
+    (`"age": "old"`, `"age": "young", "age": "old"`),
+    ("0.250000000000000", "0.2500000000000001"),
+    ("0.800000", "0.8000001"),
   )
 
   expect AuditLog.from_json(saved.replace(good, bad)) fails json.Error { .. }
