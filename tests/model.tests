@@ -74,8 +74,13 @@ const float_error = 1e-12
 
 fn assign_in_both(edit trial: Trial, edit model: Model, id: Id, age: Age, site: Site, draw: Draw) {
   traits = person(age.name, site.name)
-  if model.members.any(member => member.id == id) or model.open().is_empty() {
-    expect trial.assign("{id}", traits, draw) fails _
+  if model.members.any(member => member.id == id) {
+    expect trial.assign("{id}", traits, draw) fails :already_assigned(_)
+    return
+  }
+
+  if model.open().is_empty() {
+    expect trial.assign("{id}", traits, draw) fails :no_open_group
     return
   }
 
@@ -109,8 +114,10 @@ fn step_in_both(edit trial: Trial, edit model: Model, step: Step) {
     ) is some(member) {
       trial.withdraw("{id}")
       member.is_active = false
+    } else if model.members.any(member => member.id == id) {
+      expect trial.withdraw("{id}") fails :already_withdrawn(_)
     } else {
-      expect trial.withdraw("{id}") fails _
+      expect trial.withdraw("{id}") fails :unknown_subject(_)
     }
     :close(group) => if model.closed.has(group) {
       expect trial.close(group.name) fails :already_closed(_)

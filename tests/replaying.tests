@@ -1,4 +1,4 @@
-import minimization { AuditLog, Decision, Trial }
+import minimization { AuditLog, Decision, Draw, Entry, Odds, Trial }
 import ./samples { busy_trial, person }
 
 test "a replayed trial carries on just as the original does" {
@@ -84,4 +84,26 @@ test "a log that's cut short is an earlier state of the trial" {
   var log = copy busy_trial().log
   log.entries.truncate(each(0..7))
   expect Trial.replay(log).log == log
+}
+
+// No proof says that a replay never panics, and an auditor can be handed anything.
+test "any entries at all after a real log are refused or replayed, with no panic" (
+  more: List<Entry>,
+) {
+  real = busy_trial().log
+  log = AuditLog { ..real, entries: real.entries + more }
+  replayed = Trial.replay(log) catch error {
+    expect (error is :refused(at, _) | :wrong_decision(at, _)) and at >= real.entries.size
+    return
+  }
+
+  expect replayed.log == log
+}
+
+test "a valid arrival with made-up odds is caught, with no panic" (odds: List<Odds>, draw: Draw) {
+  var trial = busy_trial(), log = copy busy_trial().log
+  real = trial.assign("di", person("old", "north"), draw)
+  if odds == real.odds { return }
+  log.entries.push(:assigned(Decision { ..real, odds }))
+  expect Trial.replay(log) fails :wrong_decision(7, real)
 }
