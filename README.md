@@ -63,19 +63,39 @@ This is Pocock and Simon's method, for groups of equal size.
 The bias has up to six places. It's below 1, and at least 1 divided by the number of groups. A design has from 2 to 30,000 groups, since with many more, the odds would be finer than a draw.
 
 ## What's proved
-- Groups with equal scores get equal odds, and a worse score never gets better odds. A group that's best by itself gets exactly the bias, if that's at least an even share among the open groups.
-- The recorded scores are those of step 1, for a recount of the active subjects. The group is the one that the draw lands on at the recorded odds.
+**Designs**
+- `Trial.new` accepts a design exactly when it has from 2 to 30,000 different groups, a bias of at least an even share, and one or more differently named traits, each with one or more levels and none of them twice. Otherwise its error names a fault that the design really has.
+
+**Decisions**
+- The recorded scores are those of step 1, for a recount of the active subjects, and the odds are exactly those of step 2, in a tie too. If the bias is below an even share among the open groups, their odds are even.
+- Groups with equal scores get equal odds, and a worse score never gets better odds. If the bias is above an even share, a best group is always likelier than a worse one, and the best groups together have at least the bias.
 - If one group has no more subjects than another at each of the newcomer's levels, its odds are at least as good.
+- The group is the one that the draw lands on. Of the 10¹⁵ draws, the number that pick a group is less than one away from its share of the tickets.
 - For every open group there's a draw that places the newcomer there. Nobody is placed in a closed group.
+- For a decision that `assign` made, `chance_of` is a group's tickets divided by all the tickets, as a float. That's above 0 for a group that was open, and 0 for any other name.
+
+**Changes**
 - Tallies always equal a recount of the active subjects.
 - Nobody's group ever changes, and no id is assigned twice. A correction changes only that subject's traits.
 - Each change adds its entry to the log, and leaves the earlier ones alone. A call that's refused changes nothing, and a valid call on a trial is never refused.
-- A log that replays has fair odds for its recorded scores, and the groups that its draws land on. A log reads back from its JSON unchanged.
+
+**Audits**
+- A log replays exactly when its design is sound and each entry is one that the method allows after the entries before it. So each decision in it has the scores that those entries give, the odds for those scores, and the group that its draw lands on. core/history.stet has the rule.
+- When a replay fails at an entry, that's the first wrong one, and a `wrong_decision` holds a decision that the method allows there.
+- Every real log replays. The rebuilt trial has the same subjects in the same order, with the same groups, traits and withdrawals, and the same open groups and tallies. It places the next newcomer just as the original would.
+- A log reads back from its JSON unchanged, and rebuilds the same trial then too.
+
+**Where the proofs stop**
+- They're about calls that return. None says that a call can't panic or run out of memory. Indexes and sums that the compiler hasn't proved safe are checked at run time.
+- They take the draws as given, and don't show that a log is authentic. See the three things that are up to you, above.
+- `AuditLog.from_json` doesn't check a log's decisions, so replay a log before you rely on its odds or on `chance_of`.
+- They assume the claims of Stet's standard library. The proof that a log replays from JSON also takes two Maps with the same entries in the same order to be the same.
 
 ## What's only tested
-- The exact odds when groups tie for best, or when the bias is below an even share, and `chance_of`.
-- That a replay accepts every real log, rebuilds the same trial, and catches changed scores or odds.
-- Which designs are refused, which reason a refusal gives, and making a draw from text or a float.
+- Which reason a trial gives for refusing a call or an entry, and the wording of every error.
+- Making a draw from text or a float.
+- The layout of the JSON, that a log still replays after another program has respelled it, and that `from_json` refuses an unknown or repeated field, or a number out of range.
+- That a made-up log is refused without a panic.
 - That whole trials come out better balanced than by a fair coin.
 
-The tests compare random histories with a slow, plain version of the method. Indexes and sums that the compiler hasn't proved safe are checked at run time. test/large.stet assigns 50,000 subjects with five traits, and then saves and replays their log, in under a second when optimized.
+The tests also compare random histories with a slow, plain version of the method. test/large.stet assigns 50,000 subjects with five traits, and then saves and replays their log, in under a second when optimized.
