@@ -292,7 +292,6 @@ pub fn Trial.replay(log: AuditLog) -> Trial fails ReplayError {
 
   var trial = Trial.new(log.design) catch error { fail :bad_design(error) }
   for at, entry in log.entries {
-    invariant identical(trial.log.design, log.design)
     invariant identical(trial.log.entries, log.entries[..at])
 
     trial.redo(entry) catch refusal { fail :refused(at, refusal) }

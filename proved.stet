@@ -52,7 +52,6 @@ pub fn every_open_group_can_be_drawn(trial: Trial, id: Str, traits: Traits, at: 
   draw = Draw.units(Int((i128(tickets[..at].sum()) * draw_count + total - 1) / total))
   second = attempt.assign(id, traits, draw) catch _ { return false }
   prove second.odds.map(odds => odds.score) == first.odds.map(odds => odds.score)
-  prove second.odds.map(odds => odds.tickets) == tickets
   proof every_holder_can_win(tickets, at, draw)
   second.group == trial.open_groups()[at]
 }

@@ -34,8 +34,6 @@ pub proof fn copy_is_same_log(copied: AuditLog, log: AuditLog) {
   require json.is_copy(copied, log)
   claim identical(copied, log)
 
-  maps_go_by_entries()
-  prove copied.entries.size == log.entries.size
   prove every at, entry in copied.entries { identical(entry, log.entries[at]) } by {
     copy_is_same_entry(entry, log.entries[at])
   }
@@ -46,18 +44,4 @@ proof fn copy_is_same_entry(copied: Entry, entry: Entry) {
   claim identical(copied, entry)
 
   maps_go_by_entries()
-  if copied is :assigned(a) and entry is :assigned(b) {
-    copy_is_same_traits(a.traits, b.traits)
-    prove a.odds == b.odds
-  }
-
-  if copied is :corrected(a) and entry is :corrected(b) { copy_is_same_traits(a.traits, b.traits) }
-}
-
-proof fn copy_is_same_traits(copied: Traits, traits: Traits) {
-  require json.is_copy(copied, traits)
-  claim identical(copied, traits)
-
-  maps_go_by_entries()
-  prove copied.entry_list() == traits.entry_list()
 }

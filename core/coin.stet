@@ -107,9 +107,6 @@ pub fn deal_tickets(scores: [Score], bias: Bias) -> List<Int> {
   prove every score in scores { is_best(scores, score) == (score == best) }
   prove best_count(scores) == tied
   prove tickets.sum() == shares.total(scores.size, tied)
-  prove every at in 0..scores.size {
-    if is_sole_best(scores, at) { scores[at] == best and tied == 1 }
-  }
 
   tickets
 }
@@ -191,6 +188,7 @@ pub proof fn every_holder_can_win(tickets: [Int], at: Int, draw: Draw) {
   claim every other in 0..tickets.size { lands_on(draw, tickets, other) == (other == at) }
 }
 
+// The holders' parts of the line don't overlap.
 pub proof fn only_one_holder_wins(tickets: [Int], draw: Draw) {
   require every held in tickets { held > 0 }
   claim every i in 0..tickets.size {

@@ -191,9 +191,5 @@ pub proof fn only_one_decision_is_right(
 
   tickets = a.odds.map(odds => odds.tickets)
   prove a.odds.map(odds => odds.score) == b.odds.map(odds => odds.score)
-  prove tickets == b.odds.map(odds => odds.tickets)
-  prove every at in 0..open.size { a.odds[at] == b.odds[at] }
-  prove a.odds == b.odds
   only_one_holder_wins(tickets, a.draw)
-  prove a.group == b.group
 }
