@@ -25,3 +25,4 @@
 - If only one group is open, it's certain. If none is, newcomers are refused.
 - If so many groups are closed that the bias is below an even share, the open groups get even odds.
 - In JSON a score is a whole number in quotes, since it may not fit in 64 bits.
+- A replay compares tickets exactly, so a log that has the right odds in other numbers, such as 4 and 1 for 800,000 and 200,000, doesn't replay.
