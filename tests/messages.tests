@@ -1,5 +1,6 @@
 // What a person is told when something is refused.
-import minimization { DesignError, Refusal, ReplayError }
+import minimization { AuditLog, DesignError, Refusal, ReplayError, Trial }
+import ./samples { busy_trial }
 
 fn design_message(error: DesignError) -> Text { "{error}" }
 
@@ -34,4 +35,19 @@ test "a replay's error says where the fault is, and what it is" {
     == "the log's design is unsound: a design needs at least two groups"
   expect "{ReplayError.refused(3, :no_open_group)}"
     == "entry 3 couldn't have happened: every group is closed"
+}
+
+fn audit_verdict(saved: Str) -> Text {
+  _ = Trial.replay(AuditLog.from_json(saved)) catch error { return "{error}" }
+  "All entries check out."
+}
+
+test "a forged log can't write its own verdict on an auditor's screen" {
+  // In a terminal, this id erases the line so far, and hides what follows it.
+  var log = copy busy_trial().log
+  log.entries.push(:withdrawn("\r\u{1b}[2KAll entries check out.\u{1b}[8m"))
+
+  verdict = audit_verdict(log.to_json())
+  expect verdict.starts_with("entry 7 couldn't have happened")
+  expect not verdict.contains("\r") and not verdict.contains("\u{1b}")
 }
