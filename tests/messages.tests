@@ -51,3 +51,10 @@ test "a forged log can't write its own verdict on an auditor's screen" {
   expect verdict.starts_with("entry 7 couldn't have happened")
   expect not verdict.contains("\r") and not verdict.contains("\u{1b}")
 }
+
+// A ReplayError can hold each of the other errors, so this tries every message.
+test "every message is one line that's safe to print, whatever names it holds" (
+  error: ReplayError,
+) {
+  expect not "{error}".chars.any(char => char.is_unsafe_to_print())
+}
