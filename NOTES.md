@@ -24,5 +24,6 @@
 - A closed group keeps its members and its tallies, but is left out of the scores. Once reopened, it's scored by those tallies, so it's favored while it's behind.
 - If only one group is open, it's certain. If none is, newcomers are refused.
 - If so many groups are closed that the bias is below an even share, the open groups get even odds.
+- An error's message is one line that's safe to print. A name in it is quoted and escaped unless it's a plain word, and is cut at 1,000 bytes. The error itself holds the exact name.
 - In JSON a score is a whole number in quotes, since it may not fit in 64 bits.
 - A replay compares tickets exactly, so a log that has the right odds in other numbers, such as 4 and 1 for 800,000 and 200,000, doesn't replay.

@@ -63,16 +63,16 @@ pub type Refusal =
   | already_open(Text)
 
 pub Refusal is Shown {
-  fn text(self) -> Text {
+  fn text(self) -> LogLine {
     match self {
-      :already_assigned(id) => "the subject '{id}' has already been assigned"
-      :unknown_subject(id) => "no subject '{id}' has been assigned"
-      :already_withdrawn(id) => "the subject '{id}' has already been withdrawn"
+      :already_assigned(id) => "the subject {id} has already been assigned"
+      :unknown_subject(id) => "no subject {id} has been assigned"
+      :already_withdrawn(id) => "the subject {id} has already been withdrawn"
       :bad_traits(error) => "{error}"
       :no_open_group => "every group is closed"
-      :unknown_group(name) => "the design has no group '{name}'"
-      :already_closed(name) => "the group '{name}' is already closed"
-      :already_open(name) => "the group '{name}' is already open"
+      :unknown_group(name) => "the design has no group {name}"
+      :already_closed(name) => "the group {name} is already closed"
+      :already_open(name) => "the group {name} is already open"
     }
   }
 }
@@ -85,12 +85,12 @@ pub type ReplayError =
   | wrong_decision(at: Size, expected: Decision)
 
 pub ReplayError is Shown {
-  fn text(self) -> Text {
+  fn text(self) -> LogLine {
     match self {
       :bad_design(error) => "the log's design is unsound: {error}"
       :refused(at, refusal) => "entry {at} couldn't have happened: {refusal}"
       :wrong_decision(at, expected) =>
-        "entry {at} doesn't have the odds and the group that the method gives '{expected.subject}'"
+        "entry {at} doesn't have the odds and the group that the method gives {expected.subject}"
     }
   }
 }

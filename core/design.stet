@@ -29,16 +29,16 @@ pub type DesignError =
   | repeated_level(trait_name: Text, level: Text)
 
 pub DesignError is Shown {
-  fn text(self) -> Text {
+  fn text(self) -> LogLine {
     match self {
       :too_few_groups => "a design needs at least two groups"
       :too_many_groups => "a design can have at most {max_groups} groups"
-      :repeated_group(name) => "the group '{name}' is listed twice"
+      :repeated_group(name) => "the group {name} is listed twice"
       :bias_too_low => "the bias has to be at least 1 divided by the number of groups"
       :no_traits => "a design needs at least one trait to balance"
-      :repeated_trait(name) => "the trait '{name}' is listed twice"
-      :no_levels(name) => "the trait '{name}' has no levels"
-      :repeated_level(name, level) => "the trait '{name}' lists the level '{level}' twice"
+      :repeated_trait(name) => "the trait {name} is listed twice"
+      :no_levels(name) => "the trait {name} has no levels"
+      :repeated_level(name, level) => "the trait {name} lists the level {level} twice"
     }
   }
 }
@@ -49,11 +49,11 @@ pub type TraitError =
   | unknown_level(trait_name: Text, level: Text)
 
 pub TraitError is Shown {
-  fn text(self) -> Text {
+  fn text(self) -> LogLine {
     match self {
-      :missing_trait(name) => "no level was given for the trait '{name}'"
-      :unknown_trait(name) => "the design has no trait '{name}'"
-      :unknown_level(name, level) => "the trait '{name}' has no level '{level}'"
+      :missing_trait(name) => "no level was given for the trait {name}"
+      :unknown_trait(name) => "the design has no trait {name}"
+      :unknown_level(name, level) => "the trait {name} has no level {level}"
     }
   }
 }

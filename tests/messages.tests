@@ -7,27 +7,34 @@ fn design_message(error: DesignError) -> Text { "{error}" }
 test design_message {
   :too_few_groups               => "a design needs at least two groups"
   :too_many_groups              => "a design can have at most 30000 groups"
-  :repeated_group("a")          => "the group 'a' is listed twice"
+  :repeated_group("a")          => "the group a is listed twice"
   :bias_too_low                 => "the bias has to be at least 1 divided by the number of groups"
   :no_traits                    => "a design needs at least one trait to balance"
-  :repeated_trait("age")        => "the trait 'age' is listed twice"
-  :no_levels("age")             => "the trait 'age' has no levels"
-  :repeated_level("age", "old") => "the trait 'age' lists the level 'old' twice"
+  :repeated_trait("age")        => "the trait age is listed twice"
+  :no_levels("age")             => "the trait age has no levels"
+  :repeated_level("age", "old") => "the trait age lists the level old twice"
 }
 
 fn refusal_message(refusal: Refusal) -> Text { "{refusal}" }
 
 test refusal_message {
-  :already_assigned("ann")                    => "the subject 'ann' has already been assigned"
-  :unknown_subject("ann")                     => "no subject 'ann' has been assigned"
-  :already_withdrawn("ann")                   => "the subject 'ann' has already been withdrawn"
-  :bad_traits(:missing_trait("age"))          => "no level was given for the trait 'age'"
-  :bad_traits(:unknown_trait("Age"))          => "the design has no trait 'Age'"
-  :bad_traits(:unknown_level("age", "north")) => "the trait 'age' has no level 'north'"
+  :already_assigned("ann")                    => "the subject ann has already been assigned"
+  :unknown_subject("ann")                     => "no subject ann has been assigned"
+  :already_withdrawn("ann")                   => "the subject ann has already been withdrawn"
+  :bad_traits(:missing_trait("age"))          => "no level was given for the trait age"
+  :bad_traits(:unknown_trait("Age"))          => "the design has no trait Age"
+  :bad_traits(:unknown_level("age", "north")) => "the trait age has no level north"
   :no_open_group                              => "every group is closed"
-  :unknown_group("d")                         => "the design has no group 'd'"
-  :already_closed("a")                        => "the group 'a' is already closed"
-  :already_open("a")                          => "the group 'a' is already open"
+  :unknown_group("d")                         => "the design has no group d"
+  :already_closed("a")                        => "the group a is already closed"
+  :already_open("a")                          => "the group a is already open"
+}
+
+test "a name is quoted unless it's a plain word" {
+  expect refusal_message(:bad_traits(:unknown_level("age", "under 40")))
+    == `the trait age has no level "under 40"`
+  expect refusal_message(:unknown_group("")) == `the design has no group ""`
+  expect refusal_message(:unknown_group("Zoë\n")) == `the design has no group "Zoë\x0a"`
 }
 
 test "a replay's error says where the fault is, and what it is" {
