@@ -1,0 +1,25 @@
+// An auditor can be handed any log, so a replay's memory has to stay in proportion to its size.
+import minimization { AuditLog, Decision, Design, ReplayError, Trait, Trial }
+import tasks
+
+fn names(count: Size) -> List<Text> { List.filled_by(count, at => "{at}") }
+
+// The log's one arrival is valid but has no odds, so a replay places them before it finds the
+// fault.
+fn forged_log(design: Design) -> AuditLog {
+  traits = Map.of(design.traits, each => (each.name, each.levels[0]))
+  made = Decision { subject: "ann", traits, odds: [], draw: 0, group: "" }
+  AuditLog { design, entries: [:assigned(made)] }
+}
+
+// A test that calls this fails if the replay holds more bytes than `memory`.
+fn replay_within(memory: Int, log: AuditLog) {
+  tasks.isolated(limits: tasks.Limits { memory }, () => { _ = Trial.replay(log) })
+}
+
+test "a log of 70 KB, with 2,000 groups and 1,000 traits, is checked in 8 MB" {
+  traits = names(1000).map(name => Trait { name, levels: ["any"] })
+  log = forged_log(Design { groups: names(2000), traits, bias: 0.8 })
+  expect log.to_json().size < 70 << 10
+  expect replay_within(8 << 20, log) fails ReplayError.wrong_decision(0, _)
+}
