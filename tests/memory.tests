@@ -1,6 +1,7 @@
 // An auditor can be handed any log, so a replay's memory has to stay in proportion to its size.
 import minimization { AuditLog, Decision, Design, ReplayError, Trait, Trial }
 import tasks
+import ./samples { sample_design }
 
 fn names(count: Size) -> List<Text> { List.filled_by(count, at => "{at}") }
 
@@ -22,4 +23,31 @@ test "a log of 70 KB, with 2,000 groups and 1,000 traits, is checked in 8 MB" {
   log = forged_log(Design { groups: names(2000), traits, bias: 0.8 })
   expect log.to_json().size < 70 << 10
   expect replay_within(8 << 20, log) fails ReplayError.wrong_decision(0, _)
+}
+
+type Part = groups | traits | levels | group_name | trait_name | level_name
+
+// Adds to one part of a design, and leaves the others as they are.
+fn enlarge(edit design: Design, part: Part) {
+  long_name = "x".repeat(30_000)
+  match part {
+    :groups => design.groups += names(1000)
+    :traits => design.traits += names(1000).map(name => Trait { name, levels: ["any"] })
+    :levels => design.traits[0].levels += names(1000)
+    :group_name => design.groups[0] = long_name
+    :trait_name => design.traits[0].name = long_name
+    :level_name => design.traits[0].levels[0] = long_name
+  }
+}
+
+test "memory is in proportion to the log, whichever two parts of its design are large" {
+  (first, second) = (each(Part.all), each(Part.all))
+  if Int(first) >= Int(second) { return }
+
+  var design = sample_design()
+  enlarge(edit design, first)
+  enlarge(edit design, second)
+  log = forged_log(design)
+  memory = (1 << 20) + 30 * log.to_json().size
+  expect replay_within(memory, log) fails ReplayError.wrong_decision(0, _)
 }
