@@ -14,7 +14,7 @@ import ./core/decision { decide, only_one_decision_is_right }
 import ./core/design as designs { has_no_repeats }
 import ./core/history { follows_method, is_closed_after, may_follow, open_after, subjects_after }
 import ./core/imbalance
-import ./core/roster { Cell, Roster, recount }
+import ./core/roster { Cell, Roster, TraitLevel, recount }
 
 // Setting up a trial.
 pub type Design = designs.Design
@@ -167,7 +167,7 @@ pub fn Trial.tally(self, group: Str, trait_name: Str, level: Str) -> Int? {
     return none
   }
 
-  @roster.tally(Cell { group, trait_name, level })
+  @roster.tally(group, TraitLevel { trait_name, level })
 }
 
 // Places a newcomer, and returns their group along with the odds that each group had. The draw

@@ -5,7 +5,7 @@ import ./coin {
 }
 import ./design { Design, Trait, Traits, has_no_repeats }
 import ./imbalance { Measure, fuller_is_never_more_even, imbalance_after, imbalances }
-import ./roster { Cell, Roster, Subject, recount }
+import ./roster { Cell, Roster, Subject, TraitLevel, recount }
 
 // One open group's part in a decision. Its chance is its share of all of the groups' tickets.
 pub data Odds { group: Text, score: Score, tickets: Int }
@@ -125,8 +125,20 @@ fn score_groups(design: Design, roster: Roster, open: [Text], traits: Traits) ->
     result[at] == score_of(design, SpecMap.of(roster.subjects), open, traits, at)
   }
 
-  parts = design.traits.map(each => trait_scores(each, design.measure, roster, open, traits))
-  List.filled_by(open.size, at => parts.sum(part => part[at]))
+  // Only one trait's scores are held at a time, since there may be many traits and many groups.
+  var scores = List.filled(open.size, Score(0))
+  for done, balanced in design.traits {
+    invariant scores.size == open.size and every at, score in scores {
+      score == design.traits[..done].sum(each => {
+        trait_score(each, design.measure, SpecMap.of(roster.subjects), open, traits, at)
+      })
+    }
+
+    added = trait_scores(balanced, design.measure, roster, open, traits)
+    scores = List.filled_by(open.size, at => scores[at] + added[at])
+  }
+
+  scores
 }
 
 // What one trait adds to each open group's score.
@@ -144,7 +156,8 @@ fn trait_scores(
   }
 
   level = traits.get(balanced.name) else panic("a newcomer's traits are checked first")
-  counts = open.map(group => roster.tally(Cell { group, trait_name: balanced.name, level }))
+  counted = TraitLevel { trait_name: balanced.name, level }
+  counts = open.map(group => roster.tally(group, counted))
   imbalances(counts, measure).map(left => left * balanced.weight)
 }
 

@@ -6,11 +6,21 @@ pub data Subject { group: Text, traits: Traits, is_active: Bool = true }
 // What one tally counts: the members of a group who have some level of a trait.
 pub data Cell { group: Text, trait_name: Text, level: Text }
 
-pub type Roster { pub readonly subjects: Map<Text, Subject>, tallies: Map<Cell, Int> }
+pub data TraitLevel { trait_name: Text, level: Text }
+
+// These go by group first, so that a group's name is kept only once, however many traits there are.
+type Tallies = Map<Text, Map<TraitLevel, Int>>
+
+pub type Roster { pub readonly subjects: Map<Text, Subject>, tallies: Tallies }
   // Tallies always equal a recount of the active subjects.
   claim every cell: Cell {
-    (@tallies.get(cell) else 0) == recount(SpecMap.of(@subjects), cell)
+    tally_in(@tallies, cell) == recount(SpecMap.of(@subjects), cell)
   }
+
+spec fn tally_in(tallies: Tallies, cell: Cell) -> Int {
+  of_group = tallies.get(cell.group) else return 0
+  of_group.get(TraitLevel { trait_name: cell.trait_name, level: cell.level }) else 0
+}
 
 pub spec fn recount(subjects: SpecMap<Text, Subject>, cell: Cell) -> Int {
   subjects.entry_list().count(entry => entry.value.counts_in(cell))
@@ -26,10 +36,14 @@ pub fn Roster.new() -> Roster {
   Roster { subjects: Map(), tallies: Map() }
 }
 
-pub fn Roster.tally(self, cell: Cell) -> Int {
+pub fn Roster.tally(self, group: Str, counted: TraitLevel) -> Int {
+  spec cell = Cell { group, trait_name: counted.trait_name, level: counted.level }
+
   claim result == recount(SpecMap.of(@subjects), cell)
 
-  @tallies.get(cell) else 0  // A cell has no entry until somebody is counted in it.
+  // A tally has no entry until somebody is counted in it.
+  of_group = @tallies.get(group) else return 0
+  of_group.get(counted) else 0
 }
 
 // Adds a subject, or replaces the one that has this id.
@@ -46,20 +60,20 @@ pub fn Roster.put(edit self, id: Str, take subject: Subject) {
 }
 
 // Adds the change to each tally that the subject counts in.
-fn adjust(edit tallies: Map<Cell, Int>, subject: Subject, change: Int) {
+fn adjust(edit tallies: Tallies, subject: Subject, change: Int) {
   claim every cell: Cell {
-    (tallies.get(cell) else 0)
-      == ((old tallies).get(cell) else 0) + if subject.counts_in(cell) { change } else { 0 }
+    tally_in(tallies, cell)
+      == tally_in(old tallies, cell) + if subject.counts_in(cell) { change } else { 0 }
   }
 
   if not subject.is_active { return }
   for trait_name, level in subject.traits {
     invariant every cell: Cell {
       is_done = subject.counts_in(cell) and not _rest.has(cell.trait_name)
-      (tallies.get(cell) else 0)
-        == ((old tallies).get(cell) else 0) + if is_done { change } else { 0 }
+      tally_in(tallies, cell) == tally_in(old tallies, cell) + if is_done { change } else { 0 }
     }
 
-    tallies.get_or_insert(Cell { group: subject.group, trait_name, level }, 0) += change
+    edit of_group = tallies.get_or_insert(subject.group, Map())
+    of_group.get_or_insert(TraitLevel { trait_name, level }, 0) += change
   }
 }

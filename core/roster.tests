@@ -3,7 +3,7 @@ fn member(group: Str, age: Str, site: Str) -> Subject {
 }
 
 fn Roster.count(self, group: Str, trait_name: Str, level: Str) -> Int {
-  @tally(Cell { group, trait_name, level })
+  @tally(group, TraitLevel { trait_name, level })
 }
 
 test "each trait is tallied separately in each group" {
