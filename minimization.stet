@@ -42,6 +42,14 @@ pub type Correction = audit.Correction
 // How many different draws there are.
 pub const draw_count = coin.draw_count
 
+// The coin and its claims both go by that count, so it has to be the true one. Then each number
+// from `Random.below(draw_count)` makes a draw, and no draw is left out.
+claim draw_count == 1_000_000_000_000_000
+
+claim every units: Int {
+  (Draw.of(Fraction.units(units)) is not none) == (0 <= units < draw_count)
+}
+
 // Reads a draw such as "0.37". It's none unless that's at least 0, below 1, and exact in 15 places.
 pub fn draw_from_text(text: Str) -> Draw? { Draw.of(try Fraction.read(text)) }
 

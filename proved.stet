@@ -1,10 +1,10 @@
 // Laws about what must never happen to an experimenter, which don't restate how scores and odds are
 // worked out. This file is only here for its proofs, and the package's users can't import it.
 import ./core/audit { copy_is_same_log }
-import ./core/coin { every_holder_can_win }
+import ./core/coin { every_holder_can_win, every_holder_is_reached }
 import ./core/decision { fuller_never_scores_better, is_share, only_one_decision_is_right }
 import ./core/roster { Cell }
-import ./minimization { AuditLog, Draw, Traits, Trial, draw_count }
+import ./minimization { AuditLog, Draw, Fraction, Traits, Trial, draw_count }
 
 // The coin never pushes toward imbalance. If one group has no more active subjects than another at
 // each of the newcomer's levels, then its odds are at least as good.
@@ -49,7 +49,11 @@ pub fn every_open_group_can_be_drawn(trial: Trial, id: Str, traits: Traits, at: 
 
   tickets = first.odds.map(odds => odds.tickets)
   total = tickets.sum()
-  draw = Draw.units(Int((i128(tickets[..at].sum()) * draw_count + total - 1) / total))
+  units = Int((i128(tickets[..at].sum()) * draw_count + total - 1) / total)
+  proof every_holder_is_reached(tickets, at)
+
+  // A claim says nothing about a call that panics, so a draw that's out of range has to return.
+  draw = Draw.of(Fraction.units(units)) else return false
   second = attempt.assign(id, traits, draw) catch _ { return false }
   prove second.odds.map(odds => odds.score) == first.odds.map(odds => odds.score)
   proof every_holder_can_win(tickets, at, draw)

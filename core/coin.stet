@@ -180,6 +180,13 @@ pub spec fn first_draw_for(tickets: [Int], at: Int) -> Int {
   (tickets[..at].sum() * draw_count + tickets.sum() - 1) / tickets.sum()
 }
 
+// Even the last holder's tickets begin before the draws run out.
+pub proof fn every_holder_is_reached(tickets: [Int], at: Int) {
+  require 0 <= at < tickets.size, 0 < tickets.sum() <= draw_count
+  require every held in tickets { held > 0 }
+  claim 0 <= first_draw_for(tickets, at) < draw_count
+}
+
 // A chance on paper is a real one: for each holder of a ticket, a draw picks them and nobody else.
 pub proof fn every_holder_can_win(tickets: [Int], at: Int, draw: Draw) {
   require 0 <= at < tickets.size, 0 < tickets.sum() <= draw_count
