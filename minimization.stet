@@ -186,6 +186,15 @@ pub fn Trial.assign(edit self, id: Str, traits: Traits, draw: Draw) -> Decision 
       and @log.design.describes(traits)
       and not (old self).open_groups().is_empty())
   claim if fails { identical(self, old self) }
+  claim if fails refusal {
+    match refusal {
+      :already_assigned(name) => name == id and @subjects().has(id)
+      :bad_traits(error) => error.is_true_of(@log.design, traits)
+      :no_open_group => @open_groups().is_empty()
+      else => false
+    }
+  }
+
   claim if succeeds {
     result.subject == id
       and identical(result.traits, traits)
@@ -228,6 +237,14 @@ pub fn Trial.assign(edit self, id: Str, traits: Traits, draw: Draw) -> Decision 
 pub fn Trial.correct(edit self, id: Str, traits: Traits) fails Refusal {
   claim succeeds == ((old self).subjects().has(id) and @log.design.describes(traits))
   claim if fails { identical(self, old self) }
+  claim if fails refusal {
+    match refusal {
+      :unknown_subject(name) => name == id and not @subjects().has(id)
+      :bad_traits(error) => error.is_true_of(@log.design, traits)
+      else => false
+    }
+  }
+
   claim if succeeds {
     @has_logged(old self, :corrected(Correction { subject: id, traits }))
       and @has_changed_only(old self, id, Subject { ..(old self).subjects()[id], traits })
@@ -245,6 +262,10 @@ pub fn Trial.correct(edit self, id: Str, traits: Traits) fails Refusal {
 pub fn Trial.withdraw(edit self, id: Str) fails Refusal {
   claim succeeds == ((old self).subjects().get(id) is some(subject) and subject.is_active)
   claim if fails { identical(self, old self) }
+  claim if fails refusal {
+    refusal == if @subjects().has(id) { :already_withdrawn(id) } else { :unknown_subject(id) }
+  }
+
   claim if succeeds {
     @has_logged(old self, :withdrawn(id))
       and @has_changed_only(old self, id, Subject { ..(old self).subjects()[id], is_active: false })
@@ -262,6 +283,11 @@ pub fn Trial.withdraw(edit self, id: Str) fails Refusal {
 pub fn Trial.close(edit self, group: Str) fails Refusal {
   claim succeeds == (old self).is_open(group)
   claim if fails { identical(self, old self) }
+  claim if fails refusal {
+    refusal
+      == if @log.design.groups.has(group) { :already_closed(group) } else { :unknown_group(group) }
+  }
+
   claim if succeeds {
     @has_logged(old self, :closed(group)) and @has_switched_only(old self, group)
   }
@@ -278,6 +304,11 @@ pub fn Trial.close(edit self, group: Str) fails Refusal {
 pub fn Trial.reopen(edit self, group: Str) fails Refusal {
   claim succeeds == (@log.design.groups.has(group) and not (old self).is_open(group))
   claim if fails { identical(self, old self) }
+  claim if fails refusal {
+    refusal
+      == if @log.design.groups.has(group) { :already_open(group) } else { :unknown_group(group) }
+  }
+
   claim if succeeds {
     @has_logged(old self, :reopened(group)) and @has_switched_only(old self, group)
   }

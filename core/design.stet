@@ -110,6 +110,7 @@ pub fn Design.has_level(self, trait_name: Str, level: Str) -> Bool {
 // A misspelled trait or level is refused, since it would get a tally of its own and go unbalanced.
 pub fn Design.check_traits(self, traits: Traits) fails TraitError {
   claim succeeds == @describes(traits)
+  claim if fails error { error.is_true_of(self, traits) }
 
   for name, _ in traits {
     if not @traits.any(each => each.name == name) { fail :unknown_trait(name) }
@@ -125,6 +126,16 @@ pub fn Design.check_traits(self, traits: Traits) fails TraitError {
 pub spec fn Design.describes(self, traits: Traits) -> Bool {
   (every name, _ in traits { @traits.any(each => each.name == name) }) and every each in @traits {
     traits.get(each.name) is some(level) and each.levels.has(level)
+  }
+}
+
+// Whether these traits really have the fault that this error names.
+pub spec fn TraitError.is_true_of(self, design: Design, traits: Traits) -> Bool {
+  match self {
+    :missing_trait(name) => not traits.has(name) and design.traits.any(each => each.name == name)
+    :unknown_trait(name) => traits.has(name) and not design.traits.any(each => each.name == name)
+    :unknown_level(name, level) => traits.get(name) == level
+      and design.traits.any(each => each.name == name and not each.levels.has(level))
   }
 }
 
