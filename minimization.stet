@@ -348,6 +348,8 @@ fn Trial.redo(edit self, entry: Entry) fails Refusal {
     succeeds and @has_logged(old self, entry)
   }
 
+  claim if fails refusal { refusal.is_true_of(@log.design, old @log.entries, entry) }
+
   match entry {
     :assigned(made) => {
       spec earlier = @log.entries
@@ -368,9 +370,33 @@ fn Trial.redo(edit self, entry: Entry) fails Refusal {
 spec fn ReplayError.is_first_fault_of(self, log: AuditLog) -> Bool {
   match self {
     :bad_design(error) => log.design.has_fault(error)
-    :refused(at, _) => is_first_wrong_entry(log, at)
+    :refused(at, refusal) => is_first_wrong_entry(log, at)
+      and refusal.is_true_of(log.design, log.entries[..at], log.entries[at])
     :wrong_decision(at, expected) => is_first_wrong_entry(log, at)
       and may_follow(log.design, log.entries[..at], :assigned(expected))
+      and log.entries[at] is :assigned(made)
+      and expected == Decision { ..made, odds: expected.odds, group: expected.group }
+  }
+}
+
+// Whether this is really something that's wrong with an entry, after the earlier ones.
+spec fn Refusal.is_true_of(self, design: Design, earlier: [Entry], entry: Entry) -> Bool {
+  subjects = subjects_after(earlier)
+  match (entry, self) {
+    (:assigned(made), :already_assigned(id)) => id == made.subject and subjects.has(id)
+    (:assigned(made), :bad_traits(error)) => error.is_true_of(design, made.traits)
+    (:assigned(_), :no_open_group) => open_after(design, earlier).is_empty()
+    (:corrected(change), :unknown_subject(id)) => id == change.subject and not subjects.has(id)
+    (:corrected(change), :bad_traits(error)) => error.is_true_of(design, change.traits)
+    (:withdrawn(named), :unknown_subject(id)) => id == named and not subjects.has(id)
+    (:withdrawn(named), :already_withdrawn(id)) =>
+      id == named and subjects.get(id) is some(subject) and not subject.is_active
+    (:closed(named) | :reopened(named), :unknown_group(group)) =>
+      group == named and not design.groups.has(group)
+    (:closed(named), :already_closed(group)) => group == named and is_closed_after(earlier, group)
+    (:reopened(named), :already_open(group)) =>
+      group == named and open_after(design, earlier).has(group)
+    else => false
   }
 }
 
