@@ -51,7 +51,12 @@ claim every units: Int {
 }
 
 // Reads a draw such as "0.37". It's none unless that's at least 0, below 1, and exact in 15 places.
-pub fn draw_from_text(text: Str) -> Draw? { Draw.of(try Fraction.read(text)) }
+pub fn draw_from_text(text: Str) -> Draw? {
+  claim (result is not none) == (Fraction.read(text) is some(number) and 0 <= number < 1)
+  claim if result is some(draw) { Fraction.read(text) == Fraction.units(draw.units) }
+
+  Draw.of(try Fraction.read(text))
+}
 
 // Keeps the first 15 places of a random float. It's none unless that's at least 0 and below 1.
 pub fn draw_from_float(number: F64) -> Draw? {
@@ -145,7 +150,11 @@ pub fn Trial.new(take design: Design) -> Trial fails DesignError {
 // Everyone who has been assigned, by id, in order of arrival.
 pub fn Trial.subjects(self) -> read Map<Text, Subject> { @roster.subjects }
 
-pub fn Trial.group_of(self, id: Str) -> Str? { (try @roster.subjects.get(id)).group }
+pub fn Trial.group_of(self, id: Str) -> Str? {
+  claim result == @subjects().get(id)?.group
+
+  (try @roster.subjects.get(id)).group
+}
 
 pub fn Trial.is_open(self, group: Str) -> Bool {
   @log.design.groups.has(group) and not @closed.has(group)
