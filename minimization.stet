@@ -338,6 +338,15 @@ pub fn Trial.replay(log: AuditLog) -> Trial fails ReplayError {
   // An error points at the first thing that's wrong.
   claim if fails error { error.is_first_fault_of(log) }
 
+  // An auditor can be handed any log. The exceptions work out scores, which could overflow in a log
+  // that records a trillion traits.
+  claim never panics except [
+    decision.score_groups,
+    decision.trait_scores,
+    imbalance.variances,
+    prelude.Slice.sum,
+  ]
+
   var trial = Trial.new(log.design) catch error { fail :bad_design(error) }
   for at, entry in log.entries {
     invariant identical(trial.log.entries, log.entries[..at])

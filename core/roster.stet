@@ -61,6 +61,7 @@ pub fn Roster.put(edit self, id: Str, take subject: Subject) {
 
 // Adds the change to each tally that the subject counts in.
 fn adjust(edit tallies: Tallies, subject: Subject, change: Int) {
+  proved require every cell: Cell { (tally_in(tallies, cell) + change).abs() <= Int.max_value() }
   claim every cell: Cell {
     tally_in(tallies, cell)
       == tally_in(old tallies, cell) + if subject.counts_in(cell) { change } else { 0 }
@@ -73,6 +74,8 @@ fn adjust(edit tallies: Tallies, subject: Subject, change: Int) {
       tally_in(tallies, cell) == tally_in(old tallies, cell) + if is_done { change } else { 0 }
     }
 
+    prove (tally_in(tallies, Cell { group: subject.group, trait_name, level }) + change).abs()
+      <= Int.max_value()
     edit of_group = tallies.get_or_insert(subject.group, Map())
     of_group.get_or_insert(TraitLevel { trait_name, level }, 0) += change
   }

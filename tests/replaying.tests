@@ -86,7 +86,8 @@ test "a log that's cut short is an earlier state of the trial" {
   expect Trial.replay(log).log == log
 }
 
-// No proof says that a replay never panics, and an auditor can be handed anything.
+// The proof that a replay never panics leaves out its scoring, and an auditor can be handed
+// anything.
 test "any entries at all after a real log are refused or replayed, with no panic" (
   more: List<Entry>,
 ) {
