@@ -5,6 +5,8 @@
 - **What makes a group open?** Every group starts open, and the caller closes and reopens it. The package has no capacities of its own.
 - **What makes a subject active?** Being assigned and not withdrawn.
 - **Should groups be able to differ in size, as in 2:1?** They can't. The spec gives equal scores equal odds, and that only suits groups that are meant to be the same size.
+- **Should the bias rise when groups close?** It doesn't, so closing groups can turn the balancing off, with no warning. A bias of 0.5 favors the best of four groups, but is a fair coin between two. It could be scaled to the open groups instead, but then it wouldn't be the probability that was chosen, and saved logs with a closing wouldn't replay.
+- **Should checking a log show that nobody rewrote it?** It only shows that the log is consistent. One that's cut short, or has a subject renamed throughout, still replays. Catching that would take a signature, or a digest that's kept somewhere else.
 
 ## Rules that must always hold
 1. Groups with equal scores get equal odds, and a worse score never gets better odds.
@@ -26,4 +28,5 @@
 - If so many groups are closed that the bias is below an even share, the open groups get even odds.
 - An error's message is one line that's safe to print. A name in it is quoted and escaped unless it's a plain word, and is cut at 1,000 bytes. The error itself holds the exact name.
 - In JSON a score is a whole number in quotes, since it may not fit in 64 bits.
+- In JSON, tickets and weights have to be plain whole numbers, so 400000.0 and 4e+05 are refused. A weight or a measure that's left out takes its default.
 - A replay compares tickets exactly, so a log that has the right odds in other numbers, such as 4 and 1 for 800,000 and 200,000, doesn't replay.

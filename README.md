@@ -46,12 +46,12 @@ demo/main.stet is a longer example, with a correction, a withdrawal and an audit
 | `log` | The design and every change so far. It has `to_json()`, and `AuditLog.from_json` reads that. |
 | `Trial.replay(log)` | Rebuilds a trial, or fails at the first entry that it wouldn't have written. |
 
-A draw is an exact decimal, at least 0 and below 1, with 15 places. Write `Draw.units(Random.below(draw_count))` for a fresh one, `draw_from_text(text)` for one from a prepared list, or `draw_from_float(number)` for another generator's. The last two return none if the number is out of range.
+A draw is an exact decimal, at least 0 and below 1, with 15 places. Write `Draw.units(Random.below(draw_count))` for a fresh one, `draw_from_text(text)` for one from a prepared list, or `draw_from_float(number)` for another generator's. The last two return none if the number is out of range, and so does text that needs more than 15 places. A list with only two places gives chances in whole percents, so a group with a smaller one may never be drawn.
 
 The package has no randomness or storage of its own, so three things are up to you:
 - **Use draws that nobody can predict,** or whoever enrolls subjects can choose their groups.
 - **Save the log before you tell anyone their group,** and assign from only one copy of the trial.
-- **Keep the log where it can't be rewritten.** A replay shows that a log is consistent. It can't notice missing entries at the end, or an edit that leaves every decision valid, such as a new draw with the group to match.
+- **Keep the log where it can't be rewritten.** A replay shows that a log is consistent. It can't notice missing entries at the end, or an edit that leaves every decision valid, such as a new draw with the group to match, or two subjects' ids swapped.
 
 ## How a newcomer is placed
 This is Pocock and Simon's method, for groups of equal size.
@@ -70,32 +70,35 @@ The bias has up to six places. It's below 1, and at least 1 divided by the numbe
 - The recorded scores are those of step 1, for a recount of the active subjects, and the odds are exactly those of step 2, in a tie too. If the bias is below an even share among the open groups, their odds are even.
 - Groups with equal scores get equal odds, and a worse score never gets better odds. If the bias is above an even share, a best group is always likelier than a worse one, and the best groups together have at least the bias.
 - If one group has no more subjects than another at each of the newcomer's levels, its odds are at least as good.
-- The group is the one that the draw lands on. Of the 10¹⁵ draws, the number that pick a group is less than one away from its share of the tickets.
+- The group is the one that the draw lands on. The numbers below `draw_count`, from 0, give every draw once. Of the 10¹⁵ draws, the number that pick a group is less than one away from its share of the tickets.
+- `draw_from_text` gives the number that Stet reads from the text if that's at least 0 and below 1, and otherwise none.
 - For every open group there's a draw that places the newcomer there. Nobody is placed in a closed group.
 - For a decision that `assign` made, `chance_of` is a group's tickets divided by all the tickets, as a float. That's above 0 for a group that was open, and 0 for any other name.
 
 **Changes**
 - Tallies always equal a recount of the active subjects.
-- Nobody's group ever changes, and no id is assigned twice. A correction changes only that subject's traits.
+- Nobody's group ever changes, and no id is assigned twice. `group_of` is none for anyone who hasn't been assigned. A correction changes only that subject's traits.
 - Each change adds its entry to the log, and leaves the earlier ones alone. A call that's refused changes nothing, and a valid call on a trial is never refused.
+- The reason that's given for a refusal is a true one.
 
 **Audits**
 - A log replays exactly when its design is sound and each entry is one that the method allows after the entries before it. So each decision in it has the scores that those entries give, the odds for those scores, and the group that its draw lands on. core/history.stet has the rule.
-- When a replay fails at an entry, that's the first wrong one, and a `wrong_decision` holds a decision that the method allows there.
+- When a replay fails at an entry, that's the first wrong one. A `refused` gives a true reason, and a `wrong_decision` holds the method's decision for the recorded subject, traits and draw.
+- No log can make a replay panic, except while it works out scores.
 - Every real log replays. The rebuilt trial has the same subjects in the same order, with the same groups, traits and withdrawals, and the same open groups and tallies. It places the next newcomer just as the original would.
 - A log reads back from its JSON unchanged, and rebuilds the same trial then too.
 
 **Where the proofs stop**
-- They're about calls that return. None says that a call can't panic or run out of memory. Indexes and sums that the compiler hasn't proved safe are checked at run time.
+- Apart from the one on a replay's panics, they're about calls that return, and none is about memory or time. Indexes and sums that the compiler hasn't proved safe are checked at run time. A score would take a log of about a trillion traits to overflow.
 - They take the draws as given, and don't show that a log is authentic. See the three things that are up to you, above.
 - `AuditLog.from_json` doesn't check a log's decisions, so replay a log before you rely on its odds or on `chance_of`.
 - They assume the claims of Stet's standard library. The proof that a log replays from JSON also takes two Maps with the same entries in the same order to be the same.
 
 ## What's only tested
-- Which reason a trial gives for refusing a call or an entry, and the wording of every error.
-- Making a draw from text or a float.
-- The layout of the JSON, that a log still replays after another program has respelled it, and that `from_json` refuses an unknown or repeated field, or a number out of range.
-- That a made-up log is refused without a panic.
+- The wording of every error, and that it's one line that's safe to print, whatever names a log holds.
+- Making a draw from a float.
+- The layout of the JSON, that a log still replays after another program has respelled its decimals or reordered its traits, and that `from_json` refuses an unknown or repeated field, or a number out of range.
+- That scoring a made-up log doesn't panic, and that a replay's memory is in proportion to its log.
 - That whole trials come out better balanced than by a fair coin.
 
-The tests also compare random histories with a slow, plain version of the method. test/large.stet assigns 50,000 subjects with five traits, and then saves and replays their log, in under a second when optimized.
+The tests also compare random histories with a slow, plain version of the method. test/large.stet assigns 50,000 subjects with five traits, and then saves and replays their log, in under a second when optimized. An entry's time grows faster than the design's size, so one newcomer takes seconds with 30,000 groups and thousands of traits, or with 60,000 traits. Give `Trial.replay` a time limit if strangers can send it logs.

@@ -13,13 +13,23 @@ test "a saved log replays" {
   expect Trial.replay(AuditLog.from_json(saved)).subjects() == busy_trial().subjects()
 }
 
-test "a log still replays after another program respells its numbers and reorders its traits" {
+test "a log still replays after another program respells its decimals and reorders its traits" {
   respelled = saved
     .replace("0.800000", "0.8")
     .replace("0.250000000000000", "2.5e-1")
     .replace(`"age": "old", "site": "north"`, `"site": "north", "age": "old"`)
 
   expect Trial.replay(AuditLog.from_json(respelled)).log == busy_trial().log
+}
+
+test "a whole number can't be respelled with a point or an exponent" {
+  expect AuditLog.from_json(saved.replace("400000", each("400000.0", "4e+05"))) fails json.Error {
+    ..,
+  }
+}
+
+test "a weight that's left out is 1" {
+  expect AuditLog.from_json(saved.replace(`, "weight": 1`, "")) == busy_trial().log
 }
 
 test "a subject's id survives saving, whatever characters it has" (id: Text) {
