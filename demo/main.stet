@@ -1,4 +1,4 @@
-// A small study of two ways to teach a skill. It assigns ten people, amends two records, and then
+// A small study of two ways to teach a skill. It assigns ten people, changes two records, and then
 // checks the log as an auditor would.
 import minimization { AuditLog, Design, Draw, Trait, Traits, Trial, draw_count }
 
