@@ -169,6 +169,16 @@ pub fn Trial.open_groups(self) -> List<Text> {
   @log.design.groups.filter(group => not @closed.has(group))
 }
 
+// Whether the coin favors a group that scores better. Closing groups can turn that off, since a
+// bias of 0.5 favors the best of four, but is a fair coin between two.
+pub fn Trial.is_balancing(self) -> Bool {
+  claim result
+    == (@open_groups().size >= 2 and @log.design.bias.units * @open_groups().size > 1_000_000)
+
+  open = @open_groups().size
+  open >= 2 and coin.is_above_even(@log.design.bias, open)
+}
+
 // The number of active subjects in a group who have this level of a trait. It's none if the design
 // doesn't have one of these names, so that a misspelling doesn't pass for a count of 0.
 pub fn Trial.tally(self, group: Str, trait_name: Str, level: Str) -> Int? {

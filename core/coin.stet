@@ -32,6 +32,9 @@ type GroupCount = Int where 1 <= it <= max_groups
 // Whether the bias gives the best of these groups at least an even share.
 pub fn is_at_least_even(bias: Bias, groups: GroupCount) -> Bool { bias.units * groups >= certainty }
 
+// Whether the bias gives the best of these groups more than an even share.
+pub fn is_above_even(bias: Bias, groups: GroupCount) -> Bool { bias.units * groups > certainty }
+
 // Equal scores get equal odds, a worse score never gets better odds, and every score gets some.
 pub spec fn is_fair(scores: [Score], tickets: [Int]) -> Bool {
   tickets.size == scores.size and every i in 0..scores.size {

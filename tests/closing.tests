@@ -1,4 +1,4 @@
-import minimization { Design, Trial }
+import minimization { Bias, Design, Trial }
 import ./samples { person, sample_design, trial_with_ann }
 
 test "a closed group gets no odds, and isn't compared with the others" {
@@ -41,6 +41,21 @@ test "closing groups can't turn a weak bias against the best group" {
   trial.close("c")
   decision = trial.assign("bo", person("old", "north"), 0)
   expect decision.chance_of("a") == 0.5 and decision.chance_of("b") == 0.5
+}
+
+fn is_balancing_of_three(bias: Bias, closed: Size) -> Bool {
+  var trial = Trial.new(Design { ..sample_design(), bias })
+  for group in sample_design().groups[..closed] { trial.close(group) }
+  trial.is_balancing()
+}
+
+test is_balancing_of_three {
+  0.333334, 0 => true
+  0.499999, 1 => false
+  0.5, 1      => false
+  0.500001, 1 => true
+  0.999999, 2 => false
+  0.999999, 3 => false
 }
 
 test "a group has to exist, and to be in the other state" {
