@@ -14,7 +14,7 @@ import ./core/decision { decide, only_one_decision_is_right }
 import ./core/design as designs { has_no_repeats }
 import ./core/history { follows_method, is_closed_after, may_follow, open_after, subjects_after }
 import ./core/imbalance
-import ./core/roster { Cell, Roster, TraitLevel, recount }
+import ./core/roster { Cell, Roster, TraitLevel, recount, stage_recount }
 
 // Setting up a trial.
 pub type Design = designs.Design
@@ -156,6 +156,16 @@ pub fn Trial.group_of(self, id: Str) -> Str? {
   (try @roster.subjects.get(id)).group
 }
 
+// The number of the current stage. A trial starts in stage 1.
+pub fn Trial.stage(self) -> Int { @roster.stage() }
+
+// The stage in which a subject was assigned, and to which they belong for good.
+pub fn Trial.stage_of(self, id: Str) -> Int? {
+  claim result == @subjects().get(id)?.stage
+
+  (try @roster.subjects.get(id)).stage
+}
+
 pub fn Trial.is_open(self, group: Str) -> Bool {
   @log.design.groups.has(group) and not @closed.has(group)
 }
@@ -179,8 +189,9 @@ pub fn Trial.is_balancing(self) -> Bool {
   open >= 2 and coin.is_above_even(@log.design.bias, open)
 }
 
-// The number of active subjects in a group who have this level of a trait. It's none if the design
-// doesn't have one of these names, so that a misspelling doesn't pass for a count of 0.
+// The number of active subjects in a group who have this level of a trait, over all stages. It's
+// none if the design doesn't have one of these names, so that a misspelling doesn't pass for a
+// count of 0.
 pub fn Trial.tally(self, group: Str, trait_name: Str, level: Str) -> Int? {
   claim if result is some(count) {
     count == recount(SpecMap.of(@subjects()), Cell { group, trait_name, level })
@@ -190,11 +201,26 @@ pub fn Trial.tally(self, group: Str, trait_name: Str, level: Str) -> Int? {
     == (@log.design.groups.has(group)
       and @log.design.traits.any(each => each.name == trait_name and each.levels.has(level)))
 
-  if not @log.design.groups.has(group) or not @log.design.has_level(trait_name, level) {
+  if not @log.design.has_tally(group, trait_name, level) { return none }
+  @roster.tally(group, TraitLevel { trait_name, level })
+}
+
+// The same for one stage's subjects. It's also none for a stage that the trial hasn't had.
+pub fn Trial.stage_tally(self, stage: Int, group: Str, trait_name: Str, level: Str) -> Int? {
+  claim if result is some(count) {
+    count == stage_recount(SpecMap.of(@subjects()), stage, Cell { group, trait_name, level })
+  }
+
+  claim (result is not none)
+    == (1 <= stage <= @stage()
+      and @log.design.groups.has(group)
+      and @log.design.traits.any(each => each.name == trait_name and each.levels.has(level)))
+
+  if not 1 <= stage <= @stage() or not @log.design.has_tally(group, trait_name, level) {
     return none
   }
 
-  @roster.tally(group, TraitLevel { trait_name, level })
+  @roster.stage_tally(stage, group, TraitLevel { trait_name, level })
 }
 
 // Places a newcomer, and returns their group along with the odds that each group had. The draw
@@ -221,6 +247,7 @@ pub fn Trial.assign(edit self, id: Str, traits: Traits, draw: Draw) -> Decision 
       and result.is_scored_from(
         @log.design,
         SpecMap.of((old self).subjects()),
+        @stage(),
         (old self).open_groups(),
       )
       and result.follows_coin(@log.design.bias)
@@ -237,7 +264,7 @@ pub fn Trial.assign(edit self, id: Str, traits: Traits, draw: Draw) -> Decision 
 
   claim if succeeds {
     @has_logged(old self, :assigned(result))
-      and @has_changed_only(old self, id, Subject { group: result.group, traits })
+      and @has_changed_only(old self, id, Subject { group: result.group, traits, stage: @stage() })
   }
 
   if @roster.subjects.has(id) { fail :already_assigned(id) }
@@ -246,7 +273,7 @@ pub fn Trial.assign(edit self, id: Str, traits: Traits, draw: Draw) -> Decision 
   if open.is_empty() { fail :no_open_group }
 
   made = decide(@log.design, @roster, open, id, traits, draw)
-  @roster.put(id, Subject { group: made.group, traits })
+  @roster.put(id, Subject { group: made.group, traits, stage: @stage() })
   @log.entries.push(:assigned(made))
   made
 }
@@ -384,7 +411,14 @@ fn Trial.redo(edit self, entry: Entry) fails Refusal {
       again = @assign(made.subject, made.traits, made.draw)
       prove if may_follow(@log.design, earlier, entry) { identical(again, made) } by {
         open = open_after(@log.design, earlier)
-        only_one_decision_is_right(@log.design, subjects_after(earlier), open, again, made)
+        only_one_decision_is_right(
+          @log.design,
+          subjects_after(earlier),
+          @stage(),
+          open,
+          again,
+          made,
+        )
       }
     }
     :corrected(correction) => @correct(correction.subject, correction.traits)

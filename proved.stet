@@ -31,6 +31,7 @@ pub fn emptier_is_never_disfavored(
   proof fuller_never_scores_better(
     (old trial).log.design,
     SpecMap.of((old trial).subjects()),
+    (old trial).stage(),
     open,
     traits,
     emptier,
@@ -124,6 +125,7 @@ pub fn resumed_trial_decides_alike(trial: Trial, id: Str, traits: Traits, draw: 
   proof only_one_decision_is_right(
     trial.log.design,
     SpecMap.of(trial.subjects()),
+    trial.stage(),
     trial.open_groups(),
     first,
     second,

@@ -5,7 +5,7 @@ import ./coin {
 }
 import ./design { Design, Trait, Traits, has_no_repeats }
 import ./imbalance { Measure, fuller_is_never_more_even, imbalance_after, imbalances }
-import ./roster { Cell, Roster, Subject, TraitLevel, recount }
+import ./roster { Cell, Roster, Subject, TraitLevel, stage_recount }
 
 // One open group's part in a decision. Its chance is its share of all of the groups' tickets.
 pub data Odds { group: Text, score: Score, tickets: Int }
@@ -60,36 +60,44 @@ pub spec fn Decision.is_scored_from(
   self,
   design: Design,
   subjects: SpecMap<Text, Subject>,
+  stage: Int,
   open: [Text],
 ) -> Bool {
   @odds.size == open.size and every at, odds in @odds {
-    odds.group == open[at] and odds.score == score_of(design, subjects, open, @traits, at)
+    odds.group == open[at] and odds.score == score_of(design, subjects, stage, open, @traits, at)
   }
 }
 
 // The score for placing a newcomer in one of the open groups. For each trait, it's how unevenly the
-// active subjects at the newcomer's level would then be spread, times the trait's weight.
+// stage's active subjects at the newcomer's level would then be spread, times the trait's weight.
 pub spec fn score_of(
   design: Design,
   subjects: SpecMap<Text, Subject>,
+  stage: Int,
   open: [Text],
   traits: Traits,
   at: Int,
 ) -> Int {
-  design.traits.sum(each => trait_score(each, design.measure, subjects, open, traits, at))
+  design.traits.sum(each => trait_score(each, design.measure, subjects, stage, open, traits, at))
 }
 
 spec fn trait_score(
   balanced: Trait,
   measure: Measure,
   subjects: SpecMap<Text, Subject>,
+  stage: Int,
   open: [Text],
   traits: Traits,
   at: Int,
 ) -> Int {
   if not 0 <= at < open.size { return 0 }
   level = traits.get(balanced.name) else return 0
-  counts = open.map(group => recount(subjects, Cell { group, trait_name: balanced.name, level }))
+  counts = open.map(group => stage_recount(subjects, stage, Cell {
+    group,
+    trait_name: balanced.name,
+    level,
+  }))
+
   balanced.weight * imbalance_after(counts, at, measure)
 }
 
@@ -103,7 +111,7 @@ pub fn decide(
 ) -> Decision {
   require 1 <= open.size <= max_groups
   claim result.subject == subject and identical(result.traits, traits) and result.draw == draw
-  claim result.is_scored_from(design, SpecMap.of(roster.subjects), open)
+  claim result.is_scored_from(design, SpecMap.of(roster.subjects), roster.stage(), open)
   claim result.follows_coin(design.bias) and open.has(result.group)
 
   scores = score_groups(design, roster, open, traits)
@@ -122,7 +130,7 @@ fn score_groups(design: Design, roster: Roster, open: [Text], traits: Traits) ->
   require not open.is_empty()
   claim result.size == open.size
   claim every at in 0..open.size {
-    result[at] == score_of(design, SpecMap.of(roster.subjects), open, traits, at)
+    result[at] == score_of(design, SpecMap.of(roster.subjects), roster.stage(), open, traits, at)
   }
 
   // Only one trait's scores are held at a time, since there may be many traits and many groups.
@@ -130,7 +138,15 @@ fn score_groups(design: Design, roster: Roster, open: [Text], traits: Traits) ->
   for done, balanced in design.traits {
     invariant scores.size == open.size and every at, score in scores {
       score == design.traits[..done].sum(each => {
-        trait_score(each, design.measure, SpecMap.of(roster.subjects), open, traits, at)
+        trait_score(
+          each,
+          design.measure,
+          SpecMap.of(roster.subjects),
+          roster.stage(),
+          open,
+          traits,
+          at,
+        )
       })
     }
 
@@ -152,18 +168,27 @@ fn trait_scores(
   require not open.is_empty()
   claim result.size == open.size
   claim every at in 0..open.size {
-    result[at] == trait_score(balanced, measure, SpecMap.of(roster.subjects), open, traits, at)
+    result[at] == trait_score(
+      balanced,
+      measure,
+      SpecMap.of(roster.subjects),
+      roster.stage(),
+      open,
+      traits,
+      at,
+    )
   }
 
   level = traits.get(balanced.name) else panic("a newcomer's traits are checked first")
   counted = TraitLevel { trait_name: balanced.name, level }
-  counts = open.map(group => roster.tally(group, counted))
+  counts = open.map(group => roster.stage_tally(roster.stage(), group, counted))
   imbalances(counts, measure).map(left => left * balanced.weight)
 }
 
 pub proof fn fuller_never_scores_better(
   design: Design,
   subjects: SpecMap<Text, Subject>,
+  stage: Int,
   open: [Text],
   traits: Traits,
   emptier: Int,
@@ -171,19 +196,24 @@ pub proof fn fuller_never_scores_better(
 ) {
   require 0 <= emptier < open.size, 0 <= fuller < open.size
   require every trait_name, level in traits {
-    recount(subjects, Cell { group: open[emptier], trait_name, level })
-      <= recount(subjects, Cell { group: open[fuller], trait_name, level })
+    stage_recount(subjects, stage, Cell { group: open[emptier], trait_name, level })
+      <= stage_recount(subjects, stage, Cell { group: open[fuller], trait_name, level })
   }
 
-  claim score_of(design, subjects, open, traits, emptier)
-    <= score_of(design, subjects, open, traits, fuller)
+  claim score_of(design, subjects, stage, open, traits, emptier)
+    <= score_of(design, subjects, stage, open, traits, fuller)
 
   prove every each in design.traits {
-    trait_score(each, design.measure, subjects, open, traits, emptier)
-      <= trait_score(each, design.measure, subjects, open, traits, fuller)
+    trait_score(each, design.measure, subjects, stage, open, traits, emptier)
+      <= trait_score(each, design.measure, subjects, stage, open, traits, fuller)
   } by {
     if traits.get(each.name) is some(level) {
-      counts = open.map(group => recount(subjects, Cell { group, trait_name: each.name, level }))
+      counts = open.map(group => stage_recount(subjects, stage, Cell {
+        group,
+        trait_name: each.name,
+        level,
+      }))
+
       fuller_is_never_more_even(counts, emptier, fuller, design.measure)
     }
   }
@@ -193,13 +223,14 @@ pub proof fn fuller_never_scores_better(
 pub proof fn only_one_decision_is_right(
   design: Design,
   subjects: SpecMap<Text, Subject>,
+  stage: Int,
   open: [Text],
   a: Decision,
   b: Decision,
 ) {
   require a.subject == b.subject, identical(a.traits, b.traits), a.draw == b.draw
-  require a.is_scored_from(design, subjects, open), a.follows_coin(design.bias)
-  require b.is_scored_from(design, subjects, open), b.follows_coin(design.bias)
+  require a.is_scored_from(design, subjects, stage, open), a.follows_coin(design.bias)
+  require b.is_scored_from(design, subjects, stage, open), b.follows_coin(design.bias)
   claim identical(a, b)
 
   tickets = a.odds.map(odds => odds.tickets)

@@ -103,8 +103,8 @@ pub fn Design.check(self) fails DesignError {
   }
 }
 
-pub fn Design.has_level(self, trait_name: Str, level: Str) -> Bool {
-  @traits.any(each => each.name == trait_name and each.levels.has(level))
+pub fn Design.has_tally(self, group: Str, trait_name: Str, level: Str) -> Bool {
+  @groups.has(group) and @traits.any(each => each.name == trait_name and each.levels.has(level))
 }
 
 // A misspelled trait or level is refused, since it would get a tally of its own and go unbalanced.

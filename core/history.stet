@@ -43,7 +43,7 @@ pub spec fn may_follow(design: Design, earlier: [Entry], entry: Entry) -> Bool {
   match entry {
     :assigned(made) => not subjects.has(made.subject)
       and design.describes(made.traits)
-      and made.is_scored_from(design, subjects, open_after(design, earlier))
+      and made.is_scored_from(design, subjects, 1, open_after(design, earlier))
       and made.follows_coin(design.bias)
     :corrected(correction) =>
       subjects.has(correction.subject) and design.describes(correction.traits)

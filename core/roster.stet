@@ -1,20 +1,27 @@
-// Everyone who has been assigned, with a running tally of the active ones by group and trait.
+// Everyone who has been assigned, with a running tally of the active ones by stage, group and
+// trait.
 import ./design { Traits }
 
-pub data Subject { group: Text, traits: Traits, is_active: Bool = true }
+pub data Subject { group: Text, traits: Traits, is_active: Bool = true, stage: Int = 1 }
 
 // What one tally counts: the members of a group who have some level of a trait.
 pub data Cell { group: Text, trait_name: Text, level: Text }
 
 pub data TraitLevel { trait_name: Text, level: Text }
 
-// These go by group first, so that a group's name is kept only once, however many traits there are.
+// One stage's tallies. They go by group first, so that a group's name is kept only once, however
+// many traits there are.
 type Tallies = Map<Text, Map<TraitLevel, Int>>
 
-pub type Roster { pub readonly subjects: Map<Text, Subject>, tallies: Tallies }
-  // Tallies always equal a recount of the active subjects.
-  claim every cell: Cell {
-    tally_in(@tallies, cell) == recount(SpecMap.of(@subjects), cell)
+pub type Roster { pub readonly subjects: Map<Text, Subject>, stages: List<Tallies> }
+  claim not @stages.is_empty()
+  claim every _, subject in @subjects { 1 <= subject.stage <= @stages.size }
+
+  // Each stage's tallies always equal a recount of its active subjects.
+  claim every at, tallies in @stages {
+    every cell: Cell {
+      tally_in(tallies, cell) == stage_recount(SpecMap.of(@subjects), at + 1, cell)
+    }
   }
 
 spec fn tally_in(tallies: Tallies, cell: Cell) -> Int {
@@ -26,36 +33,71 @@ pub spec fn recount(subjects: SpecMap<Text, Subject>, cell: Cell) -> Int {
   subjects.entry_list().count(entry => entry.value.counts_in(cell))
 }
 
+pub spec fn stage_recount(subjects: SpecMap<Text, Subject>, stage: Int, cell: Cell) -> Int {
+  subjects.entry_list().count(entry => entry.value.stage == stage and entry.value.counts_in(cell))
+}
+
 spec fn Subject.counts_in(self, cell: Cell) -> Bool {
   @is_active and @group == cell.group and @traits.get(cell.trait_name) == cell.level
 }
 
 pub fn Roster.new() -> Roster {
-  claim result.subjects.is_empty()
+  claim result.subjects.is_empty() and result.stage() == 1
 
-  Roster { subjects: Map(), tallies: Map() }
+  Roster { subjects: Map(), stages: [Map()] }
 }
+
+// The number of the current stage, from 1.
+pub fn Roster.stage(self) -> Int { @stages.size }
+
+pub fn Roster.begin_stage(edit self) {
+  claim @stage() == (old self).stage() + 1 and identical(@subjects, old @subjects)
+
+  @stages.push(Map())
+}
+
+// The whole trial's tally. It's added up on request, so that an arrival is only counted once.
 
 pub fn Roster.tally(self, group: Str, counted: TraitLevel) -> Int {
   spec cell = Cell { group, trait_name: counted.trait_name, level: counted.level }
 
   claim result == recount(SpecMap.of(@subjects), cell)
 
+  var total = 0
+  for done in 0..@stage() {
+    invariant total == @subjects.entry_list()
+      .count(entry => entry.value.stage <= done and entry.value.counts_in(cell))
+
+    total += @stage_tally(done + 1, group, counted)
+  }
+
+  total
+}
+
+pub fn Roster.stage_tally(self, stage: Int, group: Str, counted: TraitLevel) -> Int {
+  require 1 <= stage <= @stage()
+
+  spec cell = Cell { group, trait_name: counted.trait_name, level: counted.level }
+
+  claim result == stage_recount(SpecMap.of(@subjects), stage, cell)
+
   // A tally has no entry until somebody is counted in it.
-  of_group = @tallies.get(group) else return 0
+  of_group = @stages[stage - 1].get(group) else return 0
   of_group.get(counted) else 0
 }
 
 // Adds a subject, or replaces the one that has this id.
 pub fn Roster.put(edit self, id: Str, take subject: Subject) {
+  require 1 <= subject.stage <= @stage()
+  claim @stage() == (old self).stage()
   claim identical(SpecMap.of(@subjects), SpecMap.of(old @subjects).with_entry(id, old subject))
   claim identical(@subjects.get(id), some(old subject))
   claim every other: Text {
     other == id or identical(@subjects.get(other), (old @subjects).get(other))
   }
 
-  if @subjects.get(id) is some(earlier) { adjust(edit @tallies, earlier, -1) }
-  adjust(edit @tallies, subject, 1)
+  if @subjects.get(id) is some(earlier) { adjust(edit @stages[earlier.stage - 1], earlier, -1) }
+  adjust(edit @stages[subject.stage - 1], subject, 1)
   @subjects[id] = subject
 }
 

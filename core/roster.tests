@@ -31,3 +31,19 @@ test "a subject who is replaced is counted only as they are now" {
   roster.put("ann", Subject { ..member("a", "young", "north"), is_active: false })
   expect roster.count("a", "age", "young") == 0 and roster.count("a", "site", "north") == 0
 }
+
+test "each stage has its own tallies, which follow its subjects after it has ended" {
+  aged = TraitLevel { trait_name: "age", level: "old" }
+  var roster = Roster.new()
+  roster.put("ann", member("a", "old", "north"))
+  roster.begin_stage()
+  expect roster.stage() == 2 and roster.stage_tally(2, "a", aged) == 0
+
+  roster.put("bo", Subject { ..member("a", "old", "north"), stage: 2 })
+  expect roster.stage_tally(1, "a", aged) == 1 and roster.stage_tally(2, "a", aged) == 1
+  expect roster.tally("a", aged) == 2
+
+  roster.put("ann", member("a", "young", "north"))
+  expect roster.stage_tally(1, "a", aged) == 0 and roster.stage_tally(2, "a", aged) == 1
+  expect roster.tally("a", aged) == 1
+}

@@ -40,3 +40,12 @@ test "a misspelled name has no tally" {
   expect trial.tally("a", "Age", "old") is none
   expect trial.tally("a", "age", "north") is none
 }
+
+test "a trial starts in stage 1, and has no tally for any other" {
+  trial = trial_with_ann()
+  expect trial.stage() == 1 and trial.stage_of("ann") == 1 and trial.stage_of("bo") is none
+  expect trial.stage_tally(1, "a", "age", "old") == 1
+  expect trial.stage_tally(1, "a", "age", "north") is none
+  expect trial.stage_tally(1, "A", "age", "old") is none
+  expect trial.stage_tally(each(Int.min_value(), -1, 0, 2), "a", "age", "old") is none
+}
