@@ -8,11 +8,15 @@
 
 pub module
 
+import ./core/amendment as amendments
 import ./core/audit
 import ./core/coin
 import ./core/decision { decide, only_one_decision_is_right }
 import ./core/design as designs { has_no_repeats }
-import ./core/history { follows_method, is_closed_after, may_follow, open_after, subjects_after }
+import ./core/history {
+  design_after, follows_method, is_closed_after, may_follow, open_after, stage_after,
+  subjects_after,
+}
 import ./core/imbalance
 import ./core/roster { Cell, Roster, TraitLevel, recount, stage_recount }
 
@@ -32,6 +36,10 @@ pub type Draw = coin.Draw
 pub type Decision = decision.Decision
 pub type Odds = decision.Odds
 pub type TraitError = designs.TraitError
+
+// Changing a running trial.
+pub type Amendment = amendments.Amendment
+pub type AmendmentError = amendments.AmendmentError
 
 // Looking back.
 pub type Subject = roster.Subject
@@ -74,6 +82,7 @@ pub type Refusal =
   | unknown_group(Text)
   | already_closed(Text)
   | already_open(Text)
+  | bad_amendment(AmendmentError)
 
 pub Refusal is Shown {
   fn text(self) -> LogLine {
@@ -86,6 +95,7 @@ pub Refusal is Shown {
       :unknown_group(name) => "the design has no group {name}"
       :already_closed(name) => "the group {name} is already closed"
       :already_open(name) => "the group {name} is already open"
+      :bad_amendment(error) => "{error}"
     }
   }
 }
@@ -108,29 +118,43 @@ pub ReplayError is Shown {
   }
 }
 
-pub type Trial { pub readonly log: AuditLog, roster: Roster, closed: Set<Text> }
-  claim @log.design.is_sound()
+// `design` is the one in force, and `log.design` is the one that the trial started with.
+pub type Trial {
+  pub readonly log: AuditLog,
+  pub readonly design: Design,
+  roster: Roster,
+  closed: Set<Text>,
+}
+  claim @log.design.is_sound() and @design.is_sound()
+  claim every group in @closed { @design.groups.has(group) }
 
-  // The log tells the whole story: the subjects and the closed groups are just what it says.
+  // The log tells the whole story: the design, the stage, the subjects and the closed groups are
+  // just what it says.
+  claim identical(@design, design_after(@log.design, @log.entries))
+  claim @roster.stage() == stage_after(@log.entries)
   claim identical(SpecMap.of(@roster.subjects), subjects_after(@log.entries))
   claim every group: Text { @closed.has(group) == is_closed_after(@log.entries, group) }
 
   // Every entry is one that the method allows after those before it.
   claim follows_method(@log.design, @log.entries)
 
-  // Every decision in the log had fair odds, and its subject is still in the group that it drew.
-  claim every entry in @log.entries {
+  // Every decision in the log had fair odds for the bias of its time. Its subject is still in the
+  // group that it drew, and in the stage that it was made in.
+  claim every at, entry in @log.entries {
     if entry is :assigned(made) {
-      made.follows_coin(@log.design.bias)
+      made.follows_coin(design_after(@log.design, @log.entries[..at]).bias)
         and @roster.subjects.get(made.subject)?.group == made.group
+        and @roster.subjects.get(made.subject)?.stage == stage_after(@log.entries[..at])
     }
   }
 
-  // The log only grows, and nobody's assignment ever changes.
+  // The log only grows, and nobody's group or stage ever changes.
   claim every pub method {
     identical(@log.design, old @log.design)
       and (old @log.entries).is_prefix_of(@log.entries)
-      and every id, subject in old @roster.subjects { @group_of(id) == subject.group }
+      and every id, subject in old @roster.subjects {
+        @group_of(id) == subject.group and @stage_of(id) == subject.stage
+      }
   }
 
 pub fn Trial.new(take design: Design) -> Trial fails DesignError {
@@ -138,13 +162,15 @@ pub fn Trial.new(take design: Design) -> Trial fails DesignError {
   claim if fails error { (old design).has_fault(error) }
   claim if succeeds {
     identical(result.log.design, old design)
+      and identical(result.design, old design)
+      and result.stage() == 1
       and result.log.entries.is_empty()
       and result.subjects().is_empty()
       and every group in result.log.design.groups { result.is_open(group) }
   }
 
   design.check()
-  Trial { log: AuditLog { design, entries: [] }, roster: Roster.new(), closed: Set() }
+  Trial { log: AuditLog { design, entries: [] }, design, roster: Roster.new(), closed: Set() }
 }
 
 // Everyone who has been assigned, by id, in order of arrival.
@@ -167,7 +193,7 @@ pub fn Trial.stage_of(self, id: Str) -> Int? {
 }
 
 pub fn Trial.is_open(self, group: Str) -> Bool {
-  @log.design.groups.has(group) and not @closed.has(group)
+  @design.groups.has(group) and not @closed.has(group)
 }
 
 // The groups that can take a newcomer, in the design's order.
@@ -176,17 +202,17 @@ pub fn Trial.open_groups(self) -> List<Text> {
   claim has_no_repeats(result)
   claim result == open_after(@log.design, @log.entries)
 
-  @log.design.groups.filter(group => not @closed.has(group))
+  @design.groups.filter(group => not @closed.has(group))
 }
 
 // Whether the coin favors a group that scores better. Closing groups can turn that off, since a
 // bias of 0.5 favors the best of four, but is a fair coin between two.
 pub fn Trial.is_balancing(self) -> Bool {
   claim result
-    == (@open_groups().size >= 2 and @log.design.bias.units * @open_groups().size > 1_000_000)
+    == (@open_groups().size >= 2 and @design.bias.units * @open_groups().size > 1_000_000)
 
   open = @open_groups().size
-  open >= 2 and coin.is_above_even(@log.design.bias, open)
+  open >= 2 and coin.is_above_even(@design.bias, open)
 }
 
 // The number of active subjects in a group who have this level of a trait, over all stages. It's
@@ -198,10 +224,10 @@ pub fn Trial.tally(self, group: Str, trait_name: Str, level: Str) -> Int? {
   }
 
   claim (result is not none)
-    == (@log.design.groups.has(group)
-      and @log.design.traits.any(each => each.name == trait_name and each.levels.has(level)))
+    == (@design.groups.has(group)
+      and @design.traits.any(each => each.name == trait_name and each.levels.has(level)))
 
-  if not @log.design.has_tally(group, trait_name, level) { return none }
+  if not @design.has_tally(group, trait_name, level) { return none }
   @roster.tally(group, TraitLevel { trait_name, level })
 }
 
@@ -213,12 +239,10 @@ pub fn Trial.stage_tally(self, stage: Int, group: Str, trait_name: Str, level: S
 
   claim (result is not none)
     == (1 <= stage <= @stage()
-      and @log.design.groups.has(group)
-      and @log.design.traits.any(each => each.name == trait_name and each.levels.has(level)))
+      and @design.groups.has(group)
+      and @design.traits.any(each => each.name == trait_name and each.levels.has(level)))
 
-  if not 1 <= stage <= @stage() or not @log.design.has_tally(group, trait_name, level) {
-    return none
-  }
+  if not 1 <= stage <= @stage() or not @design.has_tally(group, trait_name, level) { return none }
 
   @roster.stage_tally(stage, group, TraitLevel { trait_name, level })
 }
@@ -228,13 +252,13 @@ pub fn Trial.stage_tally(self, stage: Int, group: Str, trait_name: Str, level: S
 pub fn Trial.assign(edit self, id: Str, traits: Traits, draw: Draw) -> Decision fails Refusal {
   claim succeeds
     == (not (old self).subjects().has(id)
-      and @log.design.describes(traits)
+      and @design.describes(traits)
       and not (old self).open_groups().is_empty())
   claim if fails { identical(self, old self) }
   claim if fails refusal {
     match refusal {
       :already_assigned(name) => name == id and @subjects().has(id)
-      :bad_traits(error) => error.is_true_of(@log.design, traits)
+      :bad_traits(error) => error.is_true_of(@design, traits)
       :no_open_group => @open_groups().is_empty()
       else => false
     }
@@ -245,12 +269,12 @@ pub fn Trial.assign(edit self, id: Str, traits: Traits, draw: Draw) -> Decision 
       and identical(result.traits, traits)
       and result.draw == draw
       and result.is_scored_from(
-        @log.design,
+        @design,
         SpecMap.of((old self).subjects()),
         @stage(),
         (old self).open_groups(),
       )
-      and result.follows_coin(@log.design.bias)
+      and result.follows_coin(@design.bias)
   }
 
   // Nobody is placed in a closed group, and no open group is left without a chance.
@@ -268,11 +292,11 @@ pub fn Trial.assign(edit self, id: Str, traits: Traits, draw: Draw) -> Decision 
   }
 
   if @roster.subjects.has(id) { fail :already_assigned(id) }
-  @log.design.check_traits(traits) catch error { fail :bad_traits(error) }
+  @design.check_traits(traits) catch error { fail :bad_traits(error) }
   open = @open_groups()
   if open.is_empty() { fail :no_open_group }
 
-  made = decide(@log.design, @roster, open, id, traits, draw)
+  made = decide(@design, @roster, open, id, traits, draw)
   @roster.put(id, Subject { group: made.group, traits, stage: @stage() })
   @log.entries.push(:assigned(made))
   made
@@ -281,12 +305,12 @@ pub fn Trial.assign(edit self, id: Str, traits: Traits, draw: Draw) -> Decision 
 // Replaces all of a subject's traits. They stay in their group, and later decisions count them by
 // the new traits. A withdrawn subject can be corrected too, and stays withdrawn.
 pub fn Trial.correct(edit self, id: Str, traits: Traits) fails Refusal {
-  claim succeeds == ((old self).subjects().has(id) and @log.design.describes(traits))
+  claim succeeds == ((old self).subjects().has(id) and @design.describes(traits))
   claim if fails { identical(self, old self) }
   claim if fails refusal {
     match refusal {
       :unknown_subject(name) => name == id and not @subjects().has(id)
-      :bad_traits(error) => error.is_true_of(@log.design, traits)
+      :bad_traits(error) => error.is_true_of(@design, traits)
       else => false
     }
   }
@@ -297,7 +321,7 @@ pub fn Trial.correct(edit self, id: Str, traits: Traits) fails Refusal {
   }
 
   subject = @roster.subjects.get(id) else fail :unknown_subject(id)
-  @log.design.check_traits(traits) catch error { fail :bad_traits(error) }
+  @design.check_traits(traits) catch error { fail :bad_traits(error) }
 
   @roster.put(id, Subject { ..subject, traits })
   @log.entries.push(:corrected(Correction { subject: id, traits }))
@@ -331,39 +355,72 @@ pub fn Trial.close(edit self, group: Str) fails Refusal {
   claim if fails { identical(self, old self) }
   claim if fails refusal {
     refusal
-      == if @log.design.groups.has(group) { :already_closed(group) } else { :unknown_group(group) }
+      == if @design.groups.has(group) { :already_closed(group) } else { :unknown_group(group) }
   }
 
   claim if succeeds {
     @has_logged(old self, :closed(group)) and @has_switched_only(old self, group)
   }
 
-  if not @log.design.groups.has(group) { fail :unknown_group(group) }
+  if not @design.groups.has(group) { fail :unknown_group(group) }
   if @closed.has(group) { fail :already_closed(group) }
 
   @closed.add(group)
   @log.entries.push(:closed(group))
 }
 
-// Lets a closed group take newcomers again. If it has fallen behind, it's favored until it catches
-// up.
+// Lets a closed group take newcomers again. If it has fallen behind in this stage, it's favored
+// until it catches up.
 pub fn Trial.reopen(edit self, group: Str) fails Refusal {
-  claim succeeds == (@log.design.groups.has(group) and not (old self).is_open(group))
+  claim succeeds == (@design.groups.has(group) and not (old self).is_open(group))
   claim if fails { identical(self, old self) }
   claim if fails refusal {
-    refusal
-      == if @log.design.groups.has(group) { :already_open(group) } else { :unknown_group(group) }
+    refusal == if @design.groups.has(group) { :already_open(group) } else { :unknown_group(group) }
   }
 
   claim if succeeds {
     @has_logged(old self, :reopened(group)) and @has_switched_only(old self, group)
   }
 
-  if not @log.design.groups.has(group) { fail :unknown_group(group) }
+  if not @design.groups.has(group) { fail :unknown_group(group) }
   if not @closed.has(group) { fail :already_open(group) }
 
   @closed.swap_remove(group)
   @log.entries.push(:reopened(group))
+}
+
+// Puts a whole revised design in force for later calls. It may add groups and levels after the old
+// ones, and change the bias, the weights and the measure. A new stage starts level, since scores
+// count only its own subjects, and adding a group needs one.
+pub fn Trial.amend(edit self, revised: Design, begins_stage: Bool) fails Refusal {
+  spec asked = Amendment { design: revised, begins_stage }
+
+  claim succeeds == asked.may_revise(old @design)
+  claim if fails { identical(self, old self) }
+  claim if fails refusal {
+    refusal is :bad_amendment(error) and error.is_true_of(@design, asked)
+  }
+
+  claim if succeeds {
+    @has_logged(old self, :amended(asked))
+      and identical(@design, revised)
+      and @stage() == (old self).stage() + Int(begins_stage)
+      and identical(@subjects(), (old self).subjects())
+  }
+
+  // New groups start open, and the others stay as they were.
+  claim if succeeds {
+    every group in revised.groups {
+      @is_open(group) == ((old self).is_open(group) or not (old @design).groups.has(group))
+    }
+  }
+
+  amendment = Amendment { design: revised, begins_stage }
+  amendment.check(@design) catch error { fail :bad_amendment(error) }
+
+  @design = revised
+  if begins_stage { @roster.begin_stage() }
+  @log.entries.push(:amended(amendment))
 }
 
 // Checks a log by making each of its decisions again, and returns the trial that it describes,
@@ -411,20 +468,14 @@ fn Trial.redo(edit self, entry: Entry) fails Refusal {
       again = @assign(made.subject, made.traits, made.draw)
       prove if may_follow(@log.design, earlier, entry) { identical(again, made) } by {
         open = open_after(@log.design, earlier)
-        only_one_decision_is_right(
-          @log.design,
-          subjects_after(earlier),
-          @stage(),
-          open,
-          again,
-          made,
-        )
+        only_one_decision_is_right(@design, subjects_after(earlier), @stage(), open, again, made)
       }
     }
     :corrected(correction) => @correct(correction.subject, correction.traits)
     :withdrawn(id) => @withdraw(id)
     :closed(group) => @close(group)
     :reopened(group) => @reopen(group)
+    :amended(amendment) => @amend(amendment.design, amendment.begins_stage)
   }
 }
 
@@ -442,12 +493,13 @@ spec fn ReplayError.is_first_fault_of(self, log: AuditLog) -> Bool {
 }
 
 // Whether this is really something that's wrong with an entry, after the earlier ones.
-spec fn Refusal.is_true_of(self, design: Design, earlier: [Entry], entry: Entry) -> Bool {
+spec fn Refusal.is_true_of(self, original: Design, earlier: [Entry], entry: Entry) -> Bool {
+  design = design_after(original, earlier)
   subjects = subjects_after(earlier)
   match (entry, self) {
     (:assigned(made), :already_assigned(id)) => id == made.subject and subjects.has(id)
     (:assigned(made), :bad_traits(error)) => error.is_true_of(design, made.traits)
-    (:assigned(_), :no_open_group) => open_after(design, earlier).is_empty()
+    (:assigned(_), :no_open_group) => open_after(original, earlier).is_empty()
     (:corrected(change), :unknown_subject(id)) => id == change.subject and not subjects.has(id)
     (:corrected(change), :bad_traits(error)) => error.is_true_of(design, change.traits)
     (:withdrawn(named), :unknown_subject(id)) => id == named and not subjects.has(id)
@@ -457,7 +509,8 @@ spec fn Refusal.is_true_of(self, design: Design, earlier: [Entry], entry: Entry)
       group == named and not design.groups.has(group)
     (:closed(named), :already_closed(group)) => group == named and is_closed_after(earlier, group)
     (:reopened(named), :already_open(group)) =>
-      group == named and open_after(design, earlier).has(group)
+      group == named and open_after(original, earlier).has(group)
+    (:amended(amendment), :bad_amendment(error)) => error.is_true_of(design, amendment)
     else => false
   }
 }
@@ -473,17 +526,20 @@ spec fn Trial.has_logged(self, earlier: Trial, entry: Entry) -> Bool {
   identical(@log.entries, earlier.log.entries + [entry])
 }
 
-// Whether the groups and subjects are an earlier trial's, except that this id is now this subject.
+// Whether all but the log is as in an earlier trial, except that this id is now this subject.
 spec fn Trial.has_changed_only(self, earlier: Trial, id: Str, subject: Subject) -> Bool {
-  identical(@closed, earlier.closed)
+  identical(@design, earlier.design)
+    and @stage() == earlier.stage()
+    and identical(@closed, earlier.closed)
     and identical(@roster.subjects.get(id), some(subject))
     and every other: Text {
       other == id or identical(@roster.subjects.get(other), earlier.roster.subjects.get(other))
     }
 }
 
-// Whether the groups and subjects are an earlier trial's, except that this group opened or closed.
+// Whether all but the log is as in an earlier trial, except that this group opened or closed.
 spec fn Trial.has_switched_only(self, earlier: Trial, group: Str) -> Bool {
-  identical(@roster, earlier.roster)
+  identical(@design, earlier.design)
+    and identical(@roster, earlier.roster)
     and every name: Text { (@is_open(name) != earlier.is_open(name)) == (name == group) }
 }

@@ -29,7 +29,7 @@ pub fn emptier_is_never_disfavored(
   if not is_emptier { return true }
   decision = trial.assign(id, traits, draw) catch _ { return true }
   proof fuller_never_scores_better(
-    (old trial).log.design,
+    (old trial).design,
     SpecMap.of((old trial).subjects()),
     (old trial).stage(),
     open,
@@ -123,7 +123,7 @@ pub fn resumed_trial_decides_alike(trial: Trial, id: Str, traits: Traits, draw: 
 
   second = resumed.assign(id, traits, draw) catch _ { return false }
   proof only_one_decision_is_right(
-    trial.log.design,
+    trial.design,
     SpecMap.of(trial.subjects()),
     trial.stage(),
     trial.open_groups(),

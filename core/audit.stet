@@ -1,5 +1,6 @@
 // The log of a trial, which has all that's needed to rebuild it and to check it.
 import json { Json }
+import ./amendment { Amendment }
 import ./decision { Decision }
 import ./design { Design, Traits }
 
@@ -12,7 +13,9 @@ pub type Entry =
   | withdrawn(subject: Text)
   | closed(group: Text)
   | reopened(group: Text)
+  | amended(Amendment)
 
+// The design is the one that the trial started with. Each later one is in an entry.
 pub data AuditLog { design: Design, entries: List<Entry> }
 
 pub AuditLog is Json { is_saved = true }

@@ -55,7 +55,7 @@ fn enroll(edit trial: Trial, person: Person) {
 }
 
 fn print_tallies(trial: Trial) {
-  design = trial.log.design
+  design = trial.design
   for each in design.traits {
     for level in each.levels {
       counts = design.groups.map(group => {

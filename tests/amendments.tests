@@ -1,0 +1,167 @@
+// The owner's cases for amending a running trial.
+import minimization {
+  Amendment, AmendmentError, AuditLog, Bias, Decision, Design, Draw, Trait, Traits, Trial,
+}
+
+fn design_of(
+  take groups: List<Text>,
+  take sites: List<Text> = ["north", "south"],
+  bias: Bias = 0.8,
+) -> Design {
+  Design { groups, traits: [Trait { name: "site", levels: sites }], bias }
+}
+
+const with_east: List<Text> = ["north", "south", "east"]
+
+fn at_site(site: Str) -> Traits { Map.of_pairs([("site", site)]) }
+
+// A decision in the cases' words.
+fn told(decision: Decision) -> Text {
+  scores = decision.odds.map(odds => "{odds.score}")
+  chances = decision.odds.map(odds => "{(decision.chance_of(odds.group) * 100.0).to_fixed(0)}%")
+  "scores {scores.join(" ")}, odds {chances.join(" ")}, to {decision.group}"
+}
+
+fn place(edit trial: Trial, id: Str, site: Str, draw: Draw) -> Text {
+  told(trial.assign(id, at_site(site), draw))
+}
+
+test "a site joins, and the balance so far is kept" {
+  var trial = Trial.new(design_of(["a", "b"]))
+  expect trial.assign("s1", at_site("north"), 0.1).group == "a"
+  expect trial.assign("s2", at_site("east"), 0.6) fails :bad_traits(:unknown_level("site", "east"))
+
+  trial.amend(design_of(["a", "b"], with_east), begins_stage: false)
+  expect place(edit trial, "s2", "east", 0.6) == "scores 1 1, odds 50% 50%, to b"
+  expect place(edit trial, "s3", "north", 0.5) == "scores 4 0, odds 20% 80%, to b"
+  expect trial.stage() == 1 and trial.design == design_of(["a", "b"], with_east)
+  expect trial.log.design == design_of(["a", "b"])
+
+  var log = copy trial.log
+  log.entries.swap(1, 2)
+  expect Trial.replay(log) fails :refused(1, :bad_traits(:unknown_level("site", "east")))
+}
+
+test "after groups are dropped, a higher bias makes the coin balance again" {
+  var trial = Trial.new(design_of(["a", "b", "c", "d"], bias: 0.5))
+  expect trial.assign("s1", at_site("north"), 0.1).group == "a"
+  expect trial.is_balancing()
+  trial.close("c")
+  trial.close("d")
+  expect not trial.is_balancing()
+
+  trial.amend(design_of(["a", "b", "c", "d"], bias: 0.8), begins_stage: false)
+  expect trial.is_balancing() and trial.open_groups() == ["a", "b"]
+  expect place(edit trial, "s2", "north", 0.3) == "scores 4 0, odds 20% 80%, to b"
+
+  var log = copy trial.log
+  if edit log.entries[3] is :amended(amendment) { amendment.design.bias = 0.7 }
+  expect Trial.replay(log) fails :wrong_decision(4, _)
+}
+
+fn trial_with_added_group() -> Trial {
+  var trial = Trial.new(design_of(["a", "b"]))
+  expect trial.assign("s1", at_site("north"), 0.1).group == "a"
+  expect trial.assign("s2", at_site("north"), 0.5).group == "b"
+  expect trial.amend(design_of(["a", "b", "c"]), begins_stage: false) fails :bad_amendment(
+    :needs_new_stage("c")
+  )
+
+  trial.amend(design_of(["a", "b", "c"]), begins_stage: true)
+  expect place(edit trial, "s3", "north", 0.1) == "scores 2 2 2, odds 33% 33% 33%, to a"
+  expect place(edit trial, "s4", "north", 0.5) == "scores 8 2 2, odds 10% 45% 45%, to b"
+  trial
+}
+
+test "a group is added in a new stage, which starts level" {
+  trial = trial_with_added_group()
+  expect trial.tally("a", "site", "north") == 2
+  expect trial.stage_tally(1, "a", "site", "north") == 1
+  expect trial.stage_tally(2, "a", "site", "north") == 1
+  expect trial.stage_tally(3, "a", "site", "north") is none
+  expect trial.stage_tally(1, "c", "site", "north") == 0
+
+  var log = copy trial.log
+  if edit log.entries[2] is :amended(amendment) { amendment.begins_stage = false }
+  expect Trial.replay(log) fails :refused(2, :bad_amendment(:needs_new_stage("c")))
+}
+
+test "changing an earlier stage's subjects moves its tallies, and not a newcomer's odds" {
+  var trial = trial_with_added_group(), untouched = trial_with_added_group()
+  trial.amend(design_of(["a", "b", "c"], with_east), begins_stage: false)
+  trial.correct("s1", at_site("east"))
+  trial.withdraw("s2")
+  expect trial.group_of("s1") == "a" and trial.stage_of("s1") == 1
+  expect trial.stage_tally(1, "a", "site", "east") == 1
+  expect trial.stage_tally(2, "a", "site", "east") == 0
+  expect trial.tally("a", "site", "north") == 1 and trial.tally("b", "site", "north") == 1
+  expect trial.assign("s2", at_site("north"), 0.5) fails :already_assigned("s2")
+
+  decision = trial.assign("s5", at_site("north"), 0.5)
+  expect told(decision) == "scores 6 6 0, odds 10% 10% 80%, to c"
+  expect decision == untouched.assign("s5", at_site("north"), 0.5)
+
+  replayed = Trial.replay(AuditLog.from_json(trial.log.to_json()))
+  expect replayed.stage() == 2 and replayed.design == design_of(["a", "b", "c"], with_east)
+  expect replayed.subjects() == trial.subjects()
+  expect replayed.subjects().values().map(subject => subject.stage) == [1, 1, 2, 2, 2]
+}
+
+fn at_site_aged(site: Str, age: Str) -> Traits { Map.of_pairs([("site", site), ("age", age)]) }
+
+test "new weights and a new measure apply to the tallies so far" {
+  var design = design_of(["a", "b"])
+  design.traits.push(Trait { name: "age", levels: ["young", "old"] })
+  var trial = Trial.new(design)
+  expect trial.assign("s1", at_site_aged("north", "young"), 0.1).group == "a"
+  expect trial.assign("s2", at_site_aged("south", "old"), 0.6).group == "b"
+
+  var unamended = copy trial
+  s3 = at_site_aged("north", "old")
+  expect told(unamended.assign("s3", s3, 0.7)) == "scores 4 4, odds 50% 50%, to b"
+
+  design.traits[1].weight = 3
+  design.measure = :range
+  trial.amend(design, begins_stage: false)
+  expect told(trial.assign("s3", s3, 0.7)) == "scores 2 6, odds 80% 20%, to a"
+}
+
+test "a group that comes back doesn't have to catch up, if a new stage begins" {
+  var trial = Trial.new(design_of(["a", "b"]))
+  trial.close("b")
+  for id in ["s1", "s2"] { expect trial.assign(id, at_site("north"), 0.5).group == "a" }
+  trial.reopen("b")
+  expect trial.stage() == 1
+
+  var unamended = copy trial
+  expect place(edit unamended, "s3", "north", 0.3) == "scores 9 1, odds 20% 80%, to b"
+
+  trial.amend(trial.design, begins_stage: true)
+  expect place(edit trial, "s3", "north", 0.3) == "scores 1 1, odds 50% 50%, to a"
+}
+
+test "a refused amendment says why, and changes nothing" {
+  design = design_of(["a", "b"])
+  age = Trait { name: "age", levels: ["young", "old"] }
+  (revised, error) = each(
+    (design_of(["a", "b"], ["north"]), AmendmentError.dropped_level("site", "south")),
+    (design_of(["b", "a"]), AmendmentError.moved_group("a")),
+    (design_of(["a", "b", "a"]), AmendmentError.bad_design(:repeated_group("a"))),
+    (
+      design_of(["a", "b"], ["east", "north", "south"]),
+      AmendmentError.moved_level("site", "north"),
+    ),
+    (Design { ..design, traits: design.traits + [age] }, AmendmentError.added_trait("age")),
+    (design_of(["a", "b"], bias: 0.4), AmendmentError.bad_design(:bias_too_low)),
+  )
+
+  var trial = Trial.new(design)
+  expect trial.amend(revised, each(false, true)) fails :bad_amendment(error)
+  expect trial.log == Trial.new(design).log and trial.stage() == 1 and trial.design == design
+}
+
+test "an amendment that changes nothing is logged" {
+  var trial = Trial.new(design_of(["a", "b"]))
+  trial.amend(trial.design, begins_stage: false)
+  expect trial.log.entries == [:amended(Amendment { design: trial.design, begins_stage: false })]
+}
