@@ -5,9 +5,31 @@ import ./samples { person }
 
 // With so few values, random steps often name the same subject, group or level.
 type Id = Int where 0 <= it < 12
-type Group = a | b | c | d
+type Group = a | b | c | d | e | f
 type Age = young | middle | elderly
-type Site = north | south
+type Site = north | south | east | west
+
+// A design has the first so many groups and sites.
+type GroupCount = Int where 2 <= it <= 6
+type SiteCount = Int where 1 <= it <= 4
+
+data Plan { groups: GroupCount, sites: SiteCount, bias: Bias, measure: Measure, age_weight: Weight }
+
+fn Plan.design(self) -> Design {
+  Design {
+    groups: Group.all[..@groups].map(group => Text(group.name)),
+    traits: [
+      Trait { name: "age", levels: Age.all.map(age => Text(age.name)), weight: @age_weight },
+      Trait { name: "site", levels: Site.all[..@sites].map(site => Text(site.name)) },
+    ],
+    bias: @bias,
+    measure: @measure,
+  }
+}
+
+fn Plan.has_group(self, group: Group) -> Bool { Int(group) < @groups }
+
+fn Plan.has_site(self, site: Site) -> Bool { Int(site) < @sites }
 
 type Step =
   | assign(Id, Age, Site, Draw)
@@ -15,18 +37,16 @@ type Step =
   | withdraw(Id)
   | close(Group)
   | reopen(Group)
+  | amend(Plan, begins_stage: Bool)
+  | next_stage
 
-data Member { id: Id, group: Group, age: Age, site: Site, is_active: Bool }
+data Member { id: Id, group: Group, age: Age, site: Site, is_active: Bool, stage: Int }
 
-data Model {
-  bias: F64,
-  measure: Measure,
-  age_weight: Int,
-  members: List<Member> = [],
-  closed: List<Group> = [],
+data Model { plan: Plan, stage: Int = 1, members: List<Member> = [], closed: List<Group> = [] }
+
+fn Model.open(self) -> List<Group> {
+  Group.all.filter(group => @plan.has_group(group) and not @closed.has(group))
 }
-
-fn Model.open(self) -> List<Group> { Group.all.filter(group => not @closed.has(group)) }
 
 fn Model.count(self, group: Group, matches: fn(Member) -> Bool) -> Int {
   @members.count(member => member.is_active and member.group == group and matches(member))
@@ -34,7 +54,10 @@ fn Model.count(self, group: Group, matches: fn(Member) -> Bool) -> Int {
 
 // The variance times the square of the size is also the sum of each pair's squared difference.
 fn Model.unevenness(self, placed: Group, matches: fn(Member) -> Bool) -> Int {
-  counts = @open().map(group => @count(group, matches) + Int(group == placed))
+  counts = @open().map(group => {
+    @count(group, member => member.stage == @stage and matches(member)) + Int(group == placed)
+  })
+
   var widest = 0, squares = 0
   for i in 0..counts.size {
     for j in 0..i {
@@ -44,19 +67,19 @@ fn Model.unevenness(self, placed: Group, matches: fn(Member) -> Bool) -> Int {
     }
   }
 
-  if @measure is :range { widest } else { squares }
+  if @plan.measure is :range { widest } else { squares }
 }
 
 fn Model.scores(self, age: Age, site: Site) -> List<Int> {
   @open().map(group => {
     by_age = @unevenness(group, member => member.age == age)
-    @age_weight * by_age + @unevenness(group, member => member.site == site)
+    Int(@plan.age_weight) * by_age + @unevenness(group, member => member.site == site)
   })
 }
 
 fn Model.chances(self, scores: [Int]) -> List<F64> {
   if scores.size == 1 { return [1.0] }
-  bias = max(@bias, 1.0 / F64(scores.size))
+  bias = max(F64(@plan.bias), 1.0 / F64(scores.size))
   favorites =
     List.filled_by(scores.size, at => at).filter(at => scores.all(score => scores[at] <= score))
   List.filled_by(scores.size, at => {
@@ -79,6 +102,11 @@ fn assign_in_both(edit trial: Trial, edit model: Model, id: Id, age: Age, site: 
     return
   }
 
+  if not model.plan.has_site(site) {
+    expect trial.assign("{id}", traits, draw) fails :bad_traits(:unknown_level("site", _))
+    return
+  }
+
   if model.open().is_empty() {
     expect trial.assign("{id}", traits, draw) fails :no_open_group
     return
@@ -93,22 +121,48 @@ fn assign_in_both(edit trial: Trial, edit model: Model, id: Id, age: Age, site: 
     expect (decision.chance_of(group.name) - chances[at]).abs() < float_error
     if decision.group == group.name {
       expect chances[..at].sum() - float_error < F64(draw) < chances[..at + 1].sum() + float_error
-      model.members.push(Member { id, group, age, site, is_active: true })
+      model.members.push(Member { id, group, age, site, is_active: true, stage: model.stage })
     }
+  }
+}
+
+fn correct_in_both(edit trial: Trial, edit model: Model, id: Id, age: Age, site: Site) {
+  traits = person(age.name, site.name)
+  at = model.members.find_where(member => member.id == id) else {
+    expect trial.correct("{id}", traits) fails :unknown_subject(_)
+    return
+  }
+
+  if not model.plan.has_site(site) {
+    expect trial.correct("{id}", traits) fails :bad_traits(:unknown_level("site", _))
+    return
+  }
+
+  trial.correct("{id}", traits)
+  model.members[at].age = age
+  model.members[at].site = site
+}
+
+fn amend_in_both(edit trial: Trial, edit model: Model, plan: Plan, begins_stage: Bool) {
+  if plan.groups < model.plan.groups {
+    expect trial.amend(plan.design(), begins_stage) fails :bad_amendment(:dropped_group(_))
+  } else if plan.sites < model.plan.sites {
+    expect trial.amend(plan.design(), begins_stage) fails :bad_amendment(:dropped_level("site", _))
+  } else if F64(plan.bias) < 1.0 / F64(plan.groups) {
+    expect trial.amend(plan.design(), begins_stage) fails :bad_amendment(:bad_design(:bias_too_low))
+  } else if plan.groups > model.plan.groups and not begins_stage {
+    expect trial.amend(plan.design(), begins_stage) fails :bad_amendment(:needs_new_stage(_))
+  } else {
+    trial.amend(plan.design(), begins_stage)
+    model.plan = plan
+    if begins_stage { model.stage += 1 }
   }
 }
 
 fn step_in_both(edit trial: Trial, edit model: Model, step: Step) {
   match step {
     :assign(id, age, site, draw) => assign_in_both(edit trial, edit model, id, age, site, draw)
-    :correct(id, age, site) => if edit model.members.first_where(member => member.id == id)
-        is some(member) {
-      trial.correct("{id}", person(age.name, site.name))
-      member.age = age
-      member.site = site
-    } else {
-      expect trial.correct("{id}", person(age.name, site.name)) fails :unknown_subject(_)
-    }
+    :correct(id, age, site) => correct_in_both(edit trial, edit model, id, age, site)
     :withdraw(id) => if edit model.members.first_where(
       member => member.id == id and member.is_active
     ) is some(member) {
@@ -119,40 +173,65 @@ fn step_in_both(edit trial: Trial, edit model: Model, step: Step) {
     } else {
       expect trial.withdraw("{id}") fails :unknown_subject(_)
     }
-    :close(group) => if model.closed.has(group) {
+    :close(group) => if not model.plan.has_group(group) {
+      expect trial.close(group.name) fails :unknown_group(_)
+    } else if model.closed.has(group) {
       expect trial.close(group.name) fails :already_closed(_)
     } else {
       trial.close(group.name)
       model.closed.push(group)
     }
-    :reopen(group) => if model.closed.has(group) {
+    :reopen(group) => if not model.plan.has_group(group) {
+      expect trial.reopen(group.name) fails :unknown_group(_)
+    } else if model.closed.has(group) {
       trial.reopen(group.name)
       model.closed.retain(other => other != group)
     } else {
       expect trial.reopen(group.name) fails :already_open(_)
     }
+    :amend(plan, begins_stage) => amend_in_both(edit trial, edit model, plan, begins_stage)
+    :next_stage => amend_in_both(edit trial, edit model, model.plan, true)
   }
 }
 
+fn expect_tallies(
+  trial: Trial,
+  model: Model,
+  group: Group,
+  trait_name: Str,
+  level: Str,
+  matches: fn(Member) -> Bool,
+) {
+  expect trial.tally(group.name, trait_name, level) == model.count(group, matches)
+  for stage in 1..=model.stage {
+    expect trial.stage_tally(stage, group.name, trait_name, level)
+      == model.count(group, member => member.stage == stage and matches(member))
+  }
+
+  expect trial.stage_tally(model.stage + 1, group.name, trait_name, level) is none
+}
+
 fn expect_agreement(trial: Trial, model: Model) {
+  expect trial.design == model.plan.design() and trial.stage() == model.stage
+  open = model.open().size
+  expect trial.is_balancing() == (open >= 2 and F64(model.plan.bias) > 1.0 / F64(open))
   expect trial.subjects().keys() == model.members.map(member => "{member.id}")
   expect model.members.all(member => trial.group_of("{member.id}") == member.group.name)
   for member in model.members {
     subject = trial.subjects()["{member.id}"]
     expect subject.traits == person(member.age.name, member.site.name)
     expect subject.is_active == member.is_active
+    expect trial.stage_of("{member.id}") == member.stage
   }
 
-  for group in Group.all {
-    expect trial.is_open(group.name) == not model.closed.has(group)
+  expect Group.all.filter(group => trial.is_open(group.name)) == model.open()
+  for group in Group.all[..model.plan.groups] {
     for age in Age.all {
-      expect trial.tally(group.name, "age", age.name)
-        == model.count(group, member => member.age == age)
+      expect_tallies(trial, model, group, "age", age.name, member => member.age == age)
     }
 
-    for site in Site.all {
-      expect trial.tally(group.name, "site", site.name)
-        == model.count(group, member => member.site == site)
+    for site in Site.all[..model.plan.sites] {
+      expect_tallies(trial, model, group, "site", site.name, member => member.site == site)
     }
   }
 }
@@ -164,22 +243,17 @@ test "a trial agrees with the plain version, and so does a replay of its saved l
   measure: Measure,
   age_weight: Weight,
   steps: List<Step>,
+  next: Step,
 ) {
-  var model = Model { bias: F64(bias), measure, age_weight }
-  var trial = Trial.new(Design {
-    groups: Group.all.map(group => Text(group.name)),
-    traits: [
-      Trait { name: "age", levels: Age.all.map(age => Text(age.name)), weight: age_weight },
-      Trait { name: "site", levels: Site.all.map(site => Text(site.name)) },
-    ],
-    bias,
-    measure,
-  })
-
+  var model = Model { plan: Plan { groups: 4, sites: 3, bias, measure, age_weight } }
+  var trial = Trial.new(model.plan.design())
   for step in steps {
     step_in_both(edit trial, edit model, step)
     expect_agreement(trial, model)
   }
 
-  expect_agreement(Trial.replay(AuditLog.from_json(trial.log.to_json())), model)
+  var replayed = Trial.replay(AuditLog.from_json(trial.log.to_json()))
+  expect_agreement(replayed, model)
+  step_in_both(edit replayed, edit model, next)
+  expect_agreement(replayed, model)
 }
