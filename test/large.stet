@@ -4,7 +4,7 @@ import random
 
 fn names(prefix: Str, count: Size) -> List<Text> { List.filled_by(count, at => "{prefix} {at}") }
 
-fn run_trial(groups: Size, traits: Size, levels: Size, subjects: Size) {
+fn run_trial(groups: Size, traits: Size, levels: Size, subjects: Size, stages: Size = 1) {
   design = Design {
     groups: names("group", groups),
     traits: names("trait", traits)
@@ -14,7 +14,8 @@ fn run_trial(groups: Size, traits: Size, levels: Size, subjects: Size) {
 
   started = Clock.monotonic()
   var trial = Trial.new(design), rng = random.new(1)
-  for id in names("subject", subjects) {
+  for at, id in names("subject", subjects) {
+    if at * stages >= trial.stage() * subjects { trial.amend(design, begins_stage: true) }
     drawn = Map.of(design.traits, each => (each.name, each.levels[rng.below(levels)]))
     _ = trial.assign(id, drawn, Draw.units(rng.below(draw_count)))
   }
@@ -22,7 +23,10 @@ fn run_trial(groups: Size, traits: Size, levels: Size, subjects: Size) {
   assigned = Clock.monotonic()
   replayed = Trial.replay(AuditLog.from_json(trial.log.to_json()))
   if replayed.subjects() != trial.subjects() { panic("the replay has different subjects") }
-  Console.print("{groups} groups, {traits} traits of {levels} levels, {subjects} subjects:")
+  if replayed.stage() != stages { panic("the replay is in another stage") }
+  Console.print(
+    "{groups} groups, {traits} traits of {levels} levels, {subjects} subjects, {stages.with_noun("stage", "stages")}:"
+  )
   Console.print(
     "  assigned in {assigned - started}, saved and replayed in {Clock.monotonic() - assigned}"
   )
@@ -32,4 +36,7 @@ fn main() {
   run_trial(groups: 3, traits: 5, levels: 4, subjects: 50_000)
   run_trial(groups: 30_000, traits: 2, levels: 2, subjects: 10)
   run_trial(groups: 2, traits: 200, levels: 200, subjects: 500)
+  run_trial(groups: 3, traits: 5, levels: 4, subjects: 50_000, stages: 10_000)
+  run_trial(groups: 30_000, traits: 2, levels: 2, subjects: 10, stages: 10)
+  run_trial(groups: 2, traits: 200, levels: 200, subjects: 500, stages: 10)
 }

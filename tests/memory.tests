@@ -1,7 +1,7 @@
 // An auditor can be handed any log, so a replay's memory has to stay in proportion to its size.
 import minimization { AuditLog, Decision, Design, ReplayError, Trait, Trial }
 import tasks
-import ./samples { sample_design }
+import ./samples { person, sample_design }
 
 fn names(count: Size) -> List<Text> { List.filled_by(count, at => "{at}") }
 
@@ -50,4 +50,19 @@ test "memory is in proportion to the log, whichever two parts of its design are 
   log = forged_log(design)
   memory = (1 << 20) + 30 * log.to_json().size
   expect replay_within(memory, log) fails ReplayError.wrong_decision(0, _)
+}
+
+test "memory is in proportion to the log, however many stages it has" {
+  var trial = Trial.new(sample_design())
+  for id in names(1000) {
+    _ = trial.assign(id, person("old", "north"), 0)
+    trial.amend(trial.design, begins_stage: true)
+  }
+
+  // Tallies that made room for every name in every stage would now be huge.
+  trial.amend(
+    Design { ..trial.design, groups: trial.design.groups + names(5000) },
+    begins_stage: true,
+  )
+  expect replay_within((1 << 20) + 30 * trial.log.to_json().size, trial.log) succeeds
 }

@@ -30,6 +30,11 @@ test refusal_message {
   :already_open("a")                          => "the group a is already open"
 }
 
+// core/amendment.tests has the words for each fault.
+test "a refused amendment is told in its own words" {
+  expect refusal_message(:bad_amendment(:dropped_trait("age"))) == "the trait age can't be dropped"
+}
+
 test "a name is quoted unless it's a plain word" {
   expect refusal_message(:bad_traits(:unknown_level("age", "under 40")))
     == `the trait age has no level "under 40"`

@@ -21,7 +21,7 @@ pub fn trial_with_ann() -> Trial {
   trial
 }
 
-// Its log has every kind of entry. Bo is assigned in entry 1, and Cy in entry 5.
+// Its log has every kind of entry but an amendment. Bo is assigned in entry 1, and Cy in entry 5.
 pub fn busy_trial() -> Trial {
   var trial = trial_with_ann()
   _ = trial.assign("bo", person("young", "north"), 0.25)
@@ -31,4 +31,17 @@ pub fn busy_trial() -> Trial {
   _ = trial.assign("cy", person("young", "south"), 0.123456789012345)
   trial.reopen("c")
   trial
+}
+
+// It changes all that an amendment can.
+pub fn revised_design() -> Design {
+  Design {
+    groups: ["a", "b", "c", "d"],
+    traits: [
+      Trait { name: "age", levels: ["young", "old"], weight: 2 },
+      Trait { name: "site", levels: ["north", "south", "east"] },
+    ],
+    bias: 0.7,
+    measure: :range,
+  }
 }

@@ -1,6 +1,6 @@
 import json
 import minimization { AuditLog, Trial }
-import ./samples { busy_trial, person, sample_design }
+import ./samples { busy_trial, person, revised_design, sample_design }
 
 // Its scores and odds were worked out by hand. Logs like it have to replay in every later version.
 const saved: Str = embed "busy_trial.json"
@@ -53,4 +53,31 @@ test "a number out of range, or a field that wouldn't be checked, is refused" {
   )
 
   expect AuditLog.from_json(saved.replace(good, bad)) fails json.Error { .. }
+}
+
+test "a log from before there were amendments can be amended, and replays then too" {
+  var trial = Trial.replay(AuditLog.from_json(saved))
+  trial.amend(revised_design(), begins_stage: true)
+  _ = trial.assign("di", person("old", "east"), 0.9)
+
+  replayed = Trial.replay(AuditLog.from_json(trial.log.to_json()))
+  expect replayed.log.entries[..7] == busy_trial().log.entries
+  expect replayed.stage_of("cy") == 1 and replayed.stage_of("di") == 2
+}
+
+// This was written by hand too.
+const saved_amended: Str = embed "amended_trial.json"
+
+test "an amendment is written as its sample is, which replays" {
+  var trial = Trial.new(sample_design())
+  trial.close("c")
+  trial.amend(revised_design(), begins_stage: true)
+  _ = trial.assign("di", person("old", "east"), 0.9)
+  expect json.pretty(trial.log.to_json()) == json.pretty(saved_amended)
+  expect Trial.replay(AuditLog.from_json(saved_amended)).log == trial.log
+}
+
+test "an amendment has to say whether it begins a stage" {
+  unsaid = saved_amended.replace(",\n      \"begins_stage\": true", "")
+  expect AuditLog.from_json(unsaid) fails json.Error { .. }
 }
