@@ -6,8 +6,8 @@ import ./core/decision { fuller_never_scores_better, is_share, only_one_decision
 import ./core/roster { Cell }
 import ./minimization { AuditLog, Draw, Fraction, Traits, Trial, draw_count }
 
-// The coin never pushes toward imbalance. If one group has no more active subjects than another at
-// each of the newcomer's levels, then its odds are at least as good.
+// The coin never pushes toward imbalance. If in this stage one group has no more active subjects
+// than another at each of the newcomer's levels, then its odds are at least as good.
 pub fn emptier_is_never_disfavored(
   edit trial: Trial,
   id: Str,
@@ -21,8 +21,8 @@ pub fn emptier_is_never_disfavored(
   open = trial.open_groups()
   if emptier >= open.size or fuller >= open.size { return true }
   is_emptier = traits.all((name, level) => {
-    fewer = trial.tally(open[emptier], name, level) else return false
-    more = trial.tally(open[fuller], name, level) else return false
+    fewer = trial.stage_tally(trial.stage(), open[emptier], name, level) else return false
+    more = trial.stage_tally(trial.stage(), open[fuller], name, level) else return false
     fewer <= more
   })
 
@@ -80,8 +80,8 @@ pub fn chance_is_as_recorded(
 }
 
 // A real log always replays, and rebuilds the trial that wrote it. That has the same subjects in
-// the same order, with the same groups, traits and withdrawals, and the same open groups and
-// tallies.
+// the same order, with the same groups, stages, traits and withdrawals, and the same design, stage,
+// open groups and tallies.
 pub fn replay_rebuilds_the_trial(trial: Trial) -> ProofOnly<Bool> {
   claim result
 
@@ -91,11 +91,17 @@ pub fn replay_rebuilds_the_trial(trial: Trial) -> ProofOnly<Bool> {
 
 spec fn is_same_trial(a: Trial, b: Trial) -> Bool {
   a.log == b.log
+    and a.design == b.design
+    and a.stage() == b.stage()
     and identical(a.subjects().entry_list(), b.subjects().entry_list())
     and a.open_groups() == b.open_groups()
     and every cell: Cell {
       a.tally(cell.group, cell.trait_name, cell.level)
-        == b.tally(cell.group, cell.trait_name, cell.level)
+          == b.tally(cell.group, cell.trait_name, cell.level)
+        and every stage in 1..=a.stage() {
+          a.stage_tally(stage, cell.group, cell.trait_name, cell.level)
+            == b.stage_tally(stage, cell.group, cell.trait_name, cell.level)
+        }
     }
 }
 

@@ -37,10 +37,15 @@ pub spec fn Amendment.may_revise(self, current: Design) -> Bool {
   @design.is_sound()
     and current.groups.is_prefix_of(@design.groups)
     and @design.traits.size == current.traits.size
-    and (every at, kept in current.traits {
-      @design.traits[at].name == kept.name and kept.levels.is_prefix_of(@design.traits[at].levels)
-    })
+    and keeps_traits(current.traits, @design.traits)
     and (@begins_stage or @design.groups.size == current.groups.size)
+}
+
+// Whether each trait is in its old place, with its old levels first.
+spec fn keeps_traits(current: [Trait], revised: [Trait]) -> Bool {
+  current.size <= revised.size and every at, kept in current {
+    revised[at].name == kept.name and kept.levels.is_prefix_of(revised[at].levels)
+  }
 }
 
 // Whether the amendment really has the fault that this error names.
@@ -89,7 +94,7 @@ pub fn Amendment.check(self, current: Design) fails AmendmentError {
     fail if @design.groups.has(name) { :moved_group(name) } else { :dropped_group(name) }
   }
 
-  check_kept_traits(current.traits, @design.traits)
+  @check_traits(current)
   @design.check() catch error { fail :bad_design(error) }
 
   // In the old stage, a new group would take most arrivals until it caught up.
@@ -98,9 +103,13 @@ pub fn Amendment.check(self, current: Design) fails AmendmentError {
   }
 }
 
-fn check_kept_traits(current: [Trait], revised: [Trait]) fails AmendmentError {
-  names = current.map(each => each.name)
-  revised_names = revised.map(each => each.name)
+fn Amendment.check_traits(self, current: Design) fails AmendmentError {
+  claim if fails error { error.is_true_of(current, self) and not @may_revise(current) }
+  claim if succeeds { keeps_traits(current.traits, @design.traits) }
+  claim if succeeds and @design.is_sound() { @design.traits.size == current.traits.size }
+
+  names = current.traits.map(each => each.name)
+  revised_names = @design.traits.map(each => each.name)
   known = Set.of(names)
   if revised_names.first_where(name => not known.has(name)) is some(name) {
     fail :added_trait(name)
@@ -110,9 +119,10 @@ fn check_kept_traits(current: [Trait], revised: [Trait]) fails AmendmentError {
     fail if revised_names.has(name) { :moved_trait(name) } else { :dropped_trait(name) }
   }
 
-  for at, kept in current {
-    level = first_displaced(kept.levels, revised[at].levels) else continue
-    if revised[at].levels.has(level) { fail :moved_level(kept.name, level) }
+  for at, kept in current.traits {
+    revised = @design.traits[at].levels
+    level = first_displaced(kept.levels, revised) else continue
+    if revised.has(level) { fail :moved_level(kept.name, level) }
     fail :dropped_level(kept.name, level)
   }
 }
