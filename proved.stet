@@ -1,10 +1,12 @@
 // Laws about what must never happen to an experimenter, which don't restate how scores and odds are
 // worked out. This file is only here for its proofs, and the package's users can't import it.
 import ./core/audit { copy_is_same_log }
-import ./core/coin { every_holder_can_win, every_holder_is_reached }
-import ./core/decision { fuller_never_scores_better, is_share, only_one_decision_is_right }
-import ./core/roster { Cell }
-import ./minimization { AuditLog, Draw, Fraction, Traits, Trial, draw_count }
+import ./core/coin { every_holder_can_win, every_holder_is_reached, ties_keep_the_bias }
+import ./core/decision {
+  fuller_never_scores_better, is_share, only_the_stage_is_scored, only_one_decision_is_right,
+}
+import ./core/roster { Cell, in_stage, other_stages_are_left_alone, recount_up_to }
+import ./minimization { AuditLog, Design, Draw, Fraction, Traits, Trial, draw_count }
 
 // The coin never pushes toward imbalance. If in this stage one group has no more active subjects
 // than another at each of the newcomer's levels, then its odds are at least as good.
@@ -77,6 +79,126 @@ pub fn chance_is_as_recorded(
   chance = decision.chance_of(group)
   at = open.find(group) else return proof_only(chance == 0.0)
   proof_only(is_share(chance, decision.odds[at].tickets, decision.odds.sum(odds => odds.tickets)))
+}
+
+// `is_balancing` tells the truth. While it's true, a best group is always likelier than a worse
+// one, and while it's false, all of the open groups have the same odds.
+pub fn balancing_shows_in_the_odds(
+  edit trial: Trial,
+  id: Str,
+  traits: Traits,
+  draw: Draw,
+  best: Size,
+  other: Size,
+) -> Bool {
+  claim result
+
+  is_balancing = trial.is_balancing()
+  odds = (trial.assign(id, traits, draw) catch _ { return true }).odds
+  if best >= odds.size or other >= odds.size { return true }
+  if not is_balancing { return odds[best].tickets == odds[other].tickets }
+
+  if odds.any(each => each.score < odds[best].score) or odds[best].score == odds[other].score {
+    return true
+  }
+
+  proof ties_keep_the_bias(
+    odds.map(each => each.score),
+    odds.map(each => each.tickets),
+    trial.design.bias,
+    best,
+    other,
+  )
+  odds[best].tickets > odds[other].tickets
+}
+
+// A newcomer's odds never depend on anyone from an earlier stage. Two trials that agree on their
+// design, their open groups and this stage's subjects decide alike, whoever else they've had.
+pub fn earlier_stages_never_matter(
+  edit a: Trial,
+  edit b: Trial,
+  id: Str,
+  traits: Traits,
+  draw: Draw,
+) -> Bool {
+  proved require identical(a.design, b.design),
+    a.open_groups() == b.open_groups(),
+    a.stage() == b.stage()
+  proved require identical(
+    in_stage(SpecMap.of(a.subjects()), a.stage()),
+    in_stage(SpecMap.of(b.subjects()), b.stage()),
+  )
+  claim result
+
+  spec (subjects, others, open) =
+    (SpecMap.of(a.subjects()), SpecMap.of(b.subjects()), a.open_groups())
+  first = a.assign(id, traits, draw) catch _ { return true }
+  second = b.assign(id, traits, draw) catch _ { return true }
+  proof only_the_stage_is_scored(a.design, subjects, others, a.stage(), open, traits)
+  proof only_one_decision_is_right(a.design, subjects, a.stage(), open, first, second)
+  first == second
+}
+
+// So correcting or withdrawing someone from an earlier stage never changes the next decision.
+pub fn changing_an_earlier_subject_never_matters(
+  trial: Trial,
+  earlier: Str,
+  corrected: Traits?,
+  id: Str,
+  traits: Traits,
+  draw: Draw,
+) -> Bool {
+  claim result
+
+  if trial.stage_of(earlier) == trial.stage() { return true }
+  var changed = copy trial, untouched = copy trial
+  if corrected is some(levels) {
+    changed.correct(earlier, levels) catch _ { return true }
+  } else {
+    changed.withdraw(earlier) catch _ { return true }
+  }
+
+  spec before = SpecMap.of(trial.subjects())
+  spec now = changed.subjects()[earlier]
+  prove identical(SpecMap.of(changed.subjects()), before.with_entry(earlier, now))
+  proof other_stages_are_left_alone(before, earlier, now, trial.stage())
+  earlier_stages_never_matter(edit changed, edit untouched, id, traits, draw)
+}
+
+// No group has any catching up to do in a new stage, whether it's new or has fallen behind.
+pub fn new_stage_starts_level(
+  edit trial: Trial,
+  revised: Design,
+  id: Str,
+  traits: Traits,
+  draw: Draw,
+  one: Size,
+  other: Size,
+) -> Bool {
+  claim result
+
+  trial.amend(revised, begins_stage: true) catch _ { return true }
+  spec (subjects, open) = (SpecMap.of(trial.subjects()), trial.open_groups())
+  odds = (trial.assign(id, traits, draw) catch _ { return true }).odds
+  if one >= odds.size or other >= odds.size { return true }
+  proof fuller_never_scores_better(revised, subjects, trial.stage(), open, traits, one, other)
+  odds[one].tickets >= odds[other].tickets
+}
+
+// Nobody is left out of the stages' tallies, or counted in two of them.
+pub fn stage_tallies_add_up(trial: Trial, cell: Cell) -> Bool {
+  claim result
+
+  whole = trial.tally(cell.group, cell.trait_name, cell.level) else return true
+  var total: i128 = 0
+  for done in 0..trial.stage() {
+    invariant total == recount_up_to(SpecMap.of(trial.subjects()), done, cell)
+
+    total += (trial.stage_tally(done + 1, cell.group, cell.trait_name, cell.level)
+      else return false)
+  }
+
+  total == whole
 }
 
 // A real log always replays, and rebuilds the trial that wrote it. That has the same subjects in

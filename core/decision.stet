@@ -5,7 +5,9 @@ import ./coin {
 }
 import ./design { Design, Trait, Traits, has_no_repeats }
 import ./imbalance { Measure, fuller_is_never_more_even, imbalance_after, imbalances }
-import ./roster { Cell, Roster, Subject, TraitLevel, stage_recount }
+import ./roster {
+  Cell, Roster, Subject, TraitLevel, in_stage, only_the_stage_is_counted, stage_recount,
+}
 
 // One open group's part in a decision. Its chance is its share of all of the groups' tickets.
 pub data Odds { group: Text, score: Score, tickets: Int }
@@ -215,6 +217,38 @@ pub proof fn fuller_never_scores_better(
       }))
 
       fuller_is_never_more_even(counts, emptier, fuller, design.measure)
+    }
+  }
+}
+
+pub proof fn only_the_stage_is_scored(
+  design: Design,
+  a: SpecMap<Text, Subject>,
+  b: SpecMap<Text, Subject>,
+  stage: Int,
+  open: [Text],
+  traits: Traits,
+) {
+  require identical(in_stage(a, stage), in_stage(b, stage))
+  claim every at in 0..open.size {
+    score_of(design, a, stage, open, traits, at) == score_of(design, b, stage, open, traits, at)
+  }
+
+  prove every cell: Cell {
+    stage_recount(a, stage, cell) == stage_recount(b, stage, cell)
+  } by {
+    only_the_stage_is_counted(a, b, stage, cell)
+  }
+
+  prove every at in 0..open.size {
+    every each in design.traits {
+      trait_score(each, design.measure, a, stage, open, traits, at)
+        == trait_score(each, design.measure, b, stage, open, traits, at)
+    }
+  } by {
+    if traits.get(each.name) is some(level) {
+      prove open.map(group => stage_recount(a, stage, Cell { group, trait_name: each.name, level }))
+        == open.map(group => stage_recount(b, stage, Cell { group, trait_name: each.name, level }))
     }
   }
 }

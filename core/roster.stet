@@ -37,6 +37,40 @@ pub spec fn stage_recount(subjects: SpecMap<Text, Subject>, stage: Int, cell: Ce
   subjects.entry_list().count(entry => entry.value.stage == stage and entry.value.counts_in(cell))
 }
 
+pub spec fn recount_up_to(subjects: SpecMap<Text, Subject>, stage: Int, cell: Cell) -> Int {
+  subjects.entry_list().count(entry => entry.value.stage <= stage and entry.value.counts_in(cell))
+}
+
+// One stage's subjects, in order of arrival.
+pub spec fn in_stage(subjects: SpecMap<Text, Subject>, stage: Int) -> [MapEntry<Text, Subject>] {
+  subjects.entry_list().filter(entry => entry.value.stage == stage)
+}
+
+pub proof fn only_the_stage_is_counted(
+  a: SpecMap<Text, Subject>,
+  b: SpecMap<Text, Subject>,
+  stage: Int,
+  cell: Cell,
+) {
+  require identical(in_stage(a, stage), in_stage(b, stage))
+  claim stage_recount(a, stage, cell) == stage_recount(b, stage, cell)
+
+  prove stage_recount(a, stage, cell)
+    == in_stage(a, stage).count(entry => entry.value.counts_in(cell))
+  prove stage_recount(b, stage, cell)
+    == in_stage(b, stage).count(entry => entry.value.counts_in(cell))
+}
+
+pub proof fn other_stages_are_left_alone(
+  subjects: SpecMap<Text, Subject>,
+  id: Text,
+  now: Subject,
+  stage: Int,
+) {
+  require subjects.get(id) is some(before) and before.stage != stage, now.stage != stage
+  claim identical(in_stage(subjects.with_entry(id, now), stage), in_stage(subjects, stage))
+}
+
 spec fn Subject.counts_in(self, cell: Cell) -> Bool {
   @is_active and @group == cell.group and @traits.get(cell.trait_name) == cell.level
 }
@@ -65,8 +99,7 @@ pub fn Roster.tally(self, group: Str, counted: TraitLevel) -> Int {
 
   var total = 0
   for done in 0..@stage() {
-    invariant total == @subjects.entry_list()
-      .count(entry => entry.value.stage <= done and entry.value.counts_in(cell))
+    invariant total == recount_up_to(SpecMap.of(@subjects), done, cell)
 
     total += @stage_tally(done + 1, group, counted)
   }
