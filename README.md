@@ -42,8 +42,13 @@ demo/main.stet is a longer example, with a correction, a withdrawal and an audit
 | `correct(id, traits)` | Replaces a subject's traits. They stay in their group. |
 | `withdraw(id)` | Takes a subject out of the tallies. Their assignment stays on record. |
 | `close(group)`, `reopen(group)` | Stops or resumes placing newcomers in a group. |
-| `group_of(id)`, `subjects()`, `tally(group, trait_name, level)`, `open_groups()`, `is_open(group)` | Read the trial. |
-| `log` | The design and every change so far. It has `to_json()`, and `AuditLog.from_json` reads that. |
+| `amend(design, begins_stage)` | Puts a revised design in force for later calls. |
+| `design`, `stage()`, `open_groups()`, `is_open(group)` | Read what's in force now. |
+| `subjects()`, `group_of(id)`, `stage_of(id)` | Read the subjects. An unknown id gives none. |
+| `tally(group, trait_name, level)` | Counts active subjects over the whole trial. It's none for a name that the design in force doesn't have. |
+| `stage_tally(stage, group, trait_name, level)` | Counts one stage's. It's also none for a stage that the trial hasn't had. |
+| `is_balancing()` | Whether two or more groups are open, and the bias is above an even share among them. |
+| `log` | The original design and every change so far. It has `to_json()`, and `AuditLog.from_json` reads that. |
 | `Trial.replay(log)` | Rebuilds a trial, or fails at the first entry that it wouldn't have written. |
 
 A draw is an exact decimal, at least 0 and below 1, with 15 places. Write `Draw.units(Random.below(draw_count))` for a fresh one, `draw_from_text(text)` for one from a prepared list, or `draw_from_float(number)` for another generator's. The last two return none if the number is out of range, and so does text that needs more than 15 places. A list with only two places gives chances in whole percents, so a group with a smaller one may never be drawn.
@@ -53,10 +58,37 @@ The package has no randomness or storage of its own, so three things are up to y
 - **Save the log before you tell anyone their group,** and assign from only one copy of the trial.
 - **Keep the log where it can't be rewritten.** A replay shows that a log is consistent. It can't notice missing entries at the end, or an edit that leaves every decision valid, such as a new draw with the group to match, or two subjects' ids swapped.
 
+## Amending a running trial
+Give `amend` the whole revised design, and say whether it begins a new stage. To go on with the trial above:
+
+```stet
+// A site joins. The balance so far is kept.
+var revised = copy trial.design
+revised.traits[1].levels.push("suburb")
+trial.amend(revised, begins_stage: false)
+
+// A treatment is added. All three groups start level, in stage 2.
+revised.groups.push("book")
+trial.amend(revised, begins_stage: true)
+```
+
+An amendment may add groups, add levels to a trait, and change the bias, the weights and the measure. It has to be a design that a new trial would accept, and to keep every group, trait and level in its order, with new ones after the old. It can't add a trait. Anything else is refused with `bad_amendment`, which says what's at fault. New groups start open, and closed ones stay closed.
+
+A trial starts in stage 1, and a subject belongs for good to the stage in which they were assigned. Scores count only the current stage's active subjects. Earlier ones can still be corrected, to any level now in force, or withdrawn. That changes their own stage's tallies and the whole trial's, but no newcomer's odds.
+
+**When to begin a stage**
+- **When you add a group, you have to.** Otherwise it would take most arrivals until it caught up, so it would be easy to guess and have few controls from its own time.
+- **When you reopen a group that has fallen far behind,** for the same reason. Closing and reopening begin no stage, so call `trial.amend(trial.design, begins_stage: true)`.
+- **Not just to add a level, or to change the bias, the weights or the measure.** A new stage never makes up for the imbalance that earlier ones left, so many short stages balance the whole trial less well.
+
+To drop a group, close it, and then check `is_balancing()`. The bias is never scaled, so 0.5 favors the best of four groups but is a fair coin between two. Amend the bias if that happens.
+
+Each amendment is an entry in the log, and a replay checks every entry against the design and the stage of its time. Logs from before there were amendments still replay, and can then be amended. Earlier versions of this package can't read a log that has an amendment.
+
 ## How a newcomer is placed
 This is Pocock and Simon's method, for groups of equal size.
 
-1. **Scores.** Suppose that the newcomer joins some open group. For each trait, count the active subjects at the newcomer's level in every open group, and measure how uneven those counts are. That group's score is the sum over the traits, each times its `weight`. The design's `measure` is `:variance`, the default, which is their variance times the square of the number of open groups, or `:range`, which is the largest count minus the smallest.
+1. **Scores.** Suppose that the newcomer joins some open group. For each trait, count the current stage's active subjects at the newcomer's level in every open group, and measure how uneven those counts are. That group's score is the sum over the traits, each times its `weight`. The design's `measure` is `:variance`, the default, which is their variance times the square of the number of open groups, or `:range`, which is the largest count minus the smallest.
 2. **Odds.** The lowest score gets the `bias`, and the other groups split the rest evenly. Groups that tie for lowest pool their shares, and split them evenly. With three groups and a bias of 0.8, that's 80%, 10% and 10%, or 45%, 45% and 10% if two tie. Odds are recorded exactly, as whole numbers of `tickets`.
 3. **The draw.** The open groups divide the line from 0 to 1 by their odds, in the design's order. The newcomer joins the one that the draw lands on. With a uniform draw, each chance matches the recorded odds to within 10⁻¹⁵.
 
@@ -65,27 +97,32 @@ The bias has up to six places. It's below 1, and at least 1 divided by the numbe
 ## What's proved
 **Designs**
 - `Trial.new` accepts a design exactly when it has from 2 to 30,000 different groups, a bias of at least an even share, and one or more differently named traits, each with one or more levels and none of them twice. Otherwise its error names a fault that the design really has.
+- `amend` accepts a design exactly when `Trial.new` would, it keeps every group, trait and level in its place, it adds no trait, and it begins a stage if it adds a group. Otherwise its error names a fault that the amendment really has.
 
 **Decisions**
-- The recorded scores are those of step 1, for a recount of the active subjects, and the odds are exactly those of step 2, in a tie too. If the bias is below an even share among the open groups, their odds are even.
+- The recorded scores are those of step 1, for the design in force and a recount of the current stage's active subjects, and the odds are exactly those of step 2, in a tie too. If the bias is below an even share among the open groups, their odds are even.
 - Groups with equal scores get equal odds, and a worse score never gets better odds. If the bias is above an even share, a best group is always likelier than a worse one, and the best groups together have at least the bias.
-- If one group has no more subjects than another at each of the newcomer's levels, its odds are at least as good.
+- If in the current stage one group has no more active subjects than another at each of the newcomer's levels, its odds are at least as good.
+- Earlier stages never affect a newcomer's odds. Two trials with the same design, open groups, stage number and subjects in that stage give a newcomer whom both accept the same decision. Correcting or withdrawing someone from an earlier stage doesn't change the next decision.
+- A newcomer who arrives straight after a stage begins has even odds.
+- `is_balancing` is true exactly when two or more groups are open and the bias is above an even share among them. Then a best group is likelier than a worse one, and otherwise the odds are even.
 - The group is the one that the draw lands on. The numbers below `draw_count`, from 0, give every draw once. Of the 10¹⁵ draws, the number that pick a group is less than one away from its share of the tickets.
 - `draw_from_text` gives the number that Stet reads from the text if that's at least 0 and below 1, and otherwise none.
 - For every open group there's a draw that places the newcomer there. Nobody is placed in a closed group.
 - For a decision that `assign` made, `chance_of` is a group's tickets divided by all the tickets, as a float. That's above 0 for a group that was open, and 0 for any other name.
 
 **Changes**
-- Tallies always equal a recount of the active subjects.
-- Nobody's group ever changes, and no id is assigned twice. `group_of` is none for anyone who hasn't been assigned. A correction changes only that subject's traits.
-- Each change adds its entry to the log, and leaves the earlier ones alone. A call that's refused changes nothing, and a valid call on a trial is never refused.
+- Tallies always equal a recount of the active subjects. So do each stage's, and those add up to the whole trial's.
+- An amendment puts its design in force, moves to the next stage just if it's asked to, and leaves every subject alone. New groups are open, and the others stay as they were. No other call changes the design or the stage.
+- Nobody's group or stage ever changes, and no id is assigned twice. `group_of` and `stage_of` are none for anyone who hasn't been assigned. A correction changes only that subject's traits.
+- Each change adds its entry to the log, and leaves the original design and the earlier entries alone, with their recorded odds. A call that's refused changes nothing, and a valid call on a trial is never refused.
 - The reason that's given for a refusal is a true one.
 
 **Audits**
-- A log replays exactly when its design is sound and each entry is one that the method allows after the entries before it. So each decision in it has the scores that those entries give, the odds for those scores, and the group that its draw lands on. core/history.stet has the rule.
+- A log replays exactly when its design is sound and each entry is one that the method allows after the entries before it, under the design and the stage then in force. So each decision in it has the scores that those entries give, the odds for those scores, and the group that its draw lands on, and each amendment is one that `amend` accepts. core/history.stet has the rule.
 - When a replay fails at an entry, that's the first wrong one. A `refused` gives a true reason, and a `wrong_decision` holds the method's decision for the recorded subject, traits and draw.
 - No log can make a replay panic, except while it works out scores.
-- Every real log replays. The rebuilt trial has the same subjects in the same order, with the same groups, traits and withdrawals, and the same open groups and tallies. It places the next newcomer just as the original would.
+- Every real log replays, amended or not. The rebuilt trial has the same subjects in the same order, with the same groups, stages, traits and withdrawals, and the same design, stage, open groups and tallies. It places the next newcomer just as the original would.
 - A log reads back from its JSON unchanged, and rebuilds the same trial then too.
 
 **Where the proofs stop**
@@ -97,8 +134,9 @@ The bias has up to six places. It's below 1, and at least 1 divided by the numbe
 ## What's only tested
 - The wording of every error, and that it's one line that's safe to print, whatever names a log holds.
 - Making a draw from a float.
+- That a log from before there were amendments still replays, and that a trial that's never amended still writes it.
 - The layout of the JSON, that a log still replays after another program has respelled its decimals or reordered its traits, and that `from_json` refuses an unknown or repeated field, or a number out of range.
 - That scoring a made-up log doesn't panic, and that a replay's memory is in proportion to its log.
 - That whole trials come out better balanced than by a fair coin.
 
-The tests also compare random histories with a slow, plain version of the method. test/large.stet assigns 50,000 subjects with five traits, and then saves and replays their log, in under a second when optimized. An entry's time grows faster than the design's size, so one newcomer takes seconds with 30,000 groups and thousands of traits, or with 60,000 traits. Give `Trial.replay` a time limit if strangers can send it logs.
+The tests also compare random histories with a slow, plain version of the method. test/large.stet assigns 50,000 subjects with five traits, and then saves and replays their log, in under a second when optimized, and in about a second with 10,000 stages. `tally` adds up the stages' tallies, so its time grows with their number. An entry's time grows faster than the design's size, so one newcomer takes seconds with 30,000 groups and thousands of traits, or with 60,000 traits. Give `Trial.replay` a time limit if strangers can send it logs.
