@@ -57,8 +57,6 @@ pub proof fn only_the_stage_is_counted(
 
   prove stage_recount(a, stage, cell)
     == in_stage(a, stage).count(entry => entry.value.counts_in(cell))
-  prove stage_recount(b, stage, cell)
-    == in_stage(b, stage).count(entry => entry.value.counts_in(cell))
 }
 
 pub proof fn other_stages_are_left_alone(
