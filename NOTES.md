@@ -1,27 +1,31 @@
 # Notes
 
 ## Open questions about the spec
-None. The owner has settled them all, and the answers are in README.md and under Other rules.
+**Should a run-in carry on into a new stage?** Today a new stage ends it, even if nobody has been assigned yet. The run-in's ticket says that it lasts until the trial has assigned that many subjects, but that would break rule 8, which the ticket doesn't name. With a run-in of 3, stage 2's second newcomer would have even odds if stage 1 had one subject, and biased odds if it had two. So rule 8 is kept. The other choices are to let rule 8 allow for the number of earlier subjects, or to refuse a new stage during the run-in. Please settle this before a real trial begins a stage during its run-in, since its log might not replay under another answer.
 
 ## Rules that must always hold
 1. Groups with equal scores get equal odds, and a worse score never gets better odds.
 2. Every open group keeps some chance, and nobody is placed in a closed one.
-3. The group that best evens out the traits is favored with the probability that I chose, and the recorded odds are the ones that the draw really had.
+3. Outside the run-in, the group that best evens out the traits is favored with the probability that I chose. The recorded odds are always the ones that the draw really had.
 4. Tallies always equal a recount of the active subjects. So do each stage's, and those add up to the whole trial's.
 5. Nobody's group, stage or recorded odds ever change, whatever is corrected or amended later, and nobody is assigned twice.
-6. The log only grows. Replaying it gives the same trial, amended or not, which places the next newcomer alike. A decision that the method wouldn't have made is caught, and so is an amendment that would have been refused.
+6. The log only grows. Replaying it gives the same trial, amended or not, and in its run-in or not, which places the next newcomer alike. A decision that the method wouldn't have made is caught, and so is an amendment that would have been refused.
 7. A call that's refused changes nothing.
 8. A newcomer's odds never depend on anyone assigned in an earlier stage, whatever is corrected or withdrawn later.
-9. Logs that were saved before there were amendments still replay, and a trial that's never amended writes just such a log.
+9. Logs that were saved before there were amendments still replay, and a trial that's never amended writes just such a log, unless it has a run-in.
+10. A newcomer in the run-in is as likely to join one open group as another, whatever their traits.
+11. A trial with no run-in decides and logs exactly as it did before there were run-ins, and its saved logs still replay.
 
 ## Other rules
 - A group is open until the caller closes it, and the package has no capacities of its own. A subject is active from being assigned until being withdrawn.
 - Ids and the names of groups, traits and levels are compared exactly, so "Ann" and "ann" are two subjects.
 - A newcomer or a correction has to give a listed level for every trait, and no other trait. To allow for a missing answer, list a level such as "unknown".
 - A design needs at least one trait. A trait with a single level balances the groups' sizes.
-- An amendment is a whole design that a new trial would accept. It keeps every group, trait and level in its place, and adds no trait. It may add groups and levels after the old ones, and change the bias, the weights and the measure. If it adds a group, it has to begin a stage.
+- A run-in is a whole number of subjects, and is 0 if it's left out. It lasts until the trial has assigned that many or begins a new stage, and never comes back. Every assignment counts, even if only one group was open or the subject is later withdrawn.
+- A decision in the run-in records the usual scores, with one ticket for each open group. Its subject counts in the tallies like any other.
+- An amendment is a whole design that a new trial would accept. It keeps every group, trait and level in its place, adds no trait, and keeps the run-in, even once that's over. It may add groups and levels after the old ones, and change the bias, the weights and the measure. If it adds a group, it has to begin a stage.
 - An amendment governs later calls only. New groups start open, and closed ones stay closed. Its bias is checked against all of the groups, closed ones too.
-- An amendment with several faults is refused for one of them. Something that it drops or moves, or a trait that it adds, comes before an unsound design, and a missing new stage comes last.
+- An amendment with several faults is refused for one of them. Something that it drops or moves, or a trait that it adds, comes first, then a changed run-in, then an unsound design, and a missing new stage comes last.
 - Stages count from 1, and only an amendment begins one, even if the last had no subjects. Scores count only the current stage's active subjects.
 - A correction may use any level now in force, and changes the tallies of the subject's own stage. So does a withdrawal.
 - Tallies go by the names now in force, so a group or a level that was added later counts 0 in an earlier stage. A stage that the trial hasn't had has no tally.
@@ -29,8 +33,8 @@ None. The owner has settled them all, and the answers are in README.md and under
 - Withdrawing twice, closing a closed group and reopening an open one are refused. A correction or an amendment that changes nothing is accepted, and logged.
 - A closed group keeps its members and its tallies, but is left out of the scores. Once reopened, it's scored by its tallies in the current stage, so it's favored while it's behind there.
 - If only one group is open, it's certain. If none is, newcomers are refused.
-- The bias is never scaled when groups close. The coin is balancing exactly when two or more groups are open and the bias is above an even share among them. Otherwise the open groups get even odds.
+- The bias is never scaled when groups close. The coin is balancing exactly when the next newcomer isn't in the run-in, two or more groups are open, and the bias is above an even share among them. Otherwise the open groups get even odds.
 - An error's message is one line that's safe to print. A name in it is quoted and escaped unless it's a plain word, and is cut at 1,000 bytes. The error itself holds the exact name.
 - In JSON a score is a whole number in quotes, since it may not fit in 64 bits.
-- In JSON, tickets and weights have to be plain whole numbers, so 400000.0 and 4e+05 are refused. A weight or a measure that's left out takes its default, in an amendment too. An amendment has to say whether it begins a stage.
+- In JSON, tickets, weights and the run-in have to be plain whole numbers, so 400000.0 and 4e+05 are refused. A weight, a measure or a run-in that's left out takes its default, in an amendment too. A run-in of 0 can be read, but is never written. An amendment has to say whether it begins a stage.
 - A replay compares tickets exactly, so a log that has the right odds in other numbers, such as 4 and 1 for 800,000 and 200,000, doesn't replay.
