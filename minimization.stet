@@ -24,6 +24,7 @@ import ./core/roster { Cell, Roster, TraitLevel, recount, stage_recount }
 pub type Design = designs.Design
 pub type Trait = designs.Trait
 pub type Weight = designs.Weight
+pub type RunIn = designs.RunIn
 pub type Measure = imbalance.Measure
 pub type Probability = coin.Probability
 pub type Bias = coin.Bias

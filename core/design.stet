@@ -1,4 +1,5 @@
 // What an experiment decides before anyone arrives: its groups, its traits and its coin.
+import json { Json }
 import ./coin { Bias, is_at_least_even, max_groups }
 import ./imbalance { Measure }
 
@@ -8,11 +9,39 @@ pub type Weight = u32 where it >= 1
 // Something to balance, such as age, with the levels that it can have.
 pub data Trait { name: Text, levels: List<Text>, weight: Weight = 1 }
 
+// How many of a trial's first subjects are placed at even odds, before balancing starts.
+pub type RunIn = Int where it >= 0
+
 pub data Design {
   groups: List<Text>,
   traits: List<Trait>,
   bias: Bias,
   measure: Measure = :variance,
+  run_in: RunIn = 0,
+}
+
+// A design as a log has it. A run-in of 0 is left out, so that a trial without one writes what it
+// always has. `omits_defaults` would leave out the default measure too.
+pub data SavedDesign {
+  groups: List<Text>,
+  traits: List<Trait>,
+  bias: Bias,
+  measure: Measure = :variance,
+  run_in: RunIn?,
+}
+
+pub SavedDesign is Json { null_is_none = false }
+
+pub Design is StandIn {
+  fn stand_in(self) -> SavedDesign {
+    run_in: RunIn? = if @run_in > 0 { @run_in } else { none }
+    SavedDesign { groups: @groups, traits: @traits, bias: @bias, measure: @measure, run_in }
+  }
+
+  fn from_stand_in(take saved: SavedDesign) -> Design? {
+    SavedDesign { groups, traits, bias, measure, run_in } = take saved
+    Design { groups, traits, bias, measure, run_in: run_in else 0 }
+  }
 }
 
 // One subject's level of each trait, by the trait's name.

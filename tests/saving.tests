@@ -1,5 +1,5 @@
 import json
-import minimization { AuditLog, Trial }
+import minimization { AuditLog, Design, RunIn, Trial }
 import ./samples { busy_trial, person, revised_design, sample_design }
 
 // Its scores and odds were worked out by hand. Logs like it have to replay in every later version.
@@ -80,4 +80,25 @@ test "an amendment is written as its sample is, which replays" {
 test "an amendment has to say whether it begins a stage" {
   unsaid = saved_amended.replace(",\n      \"begins_stage\": true", "")
   expect AuditLog.from_json(unsaid) fails json.Error { .. }
+}
+
+fn with_run_in(written: Str) -> Text {
+  saved.replace(`"variance"`, `"variance", "run_in": ` + written)
+}
+
+test "a run-in is written last in the design, unless it's 0" (run_in: RunIn) {
+  log = AuditLog { ..busy_trial().log, design: Design { ..sample_design(), run_in } }
+  expected = if run_in == 0 { Text(saved) } else { with_run_in("{run_in}") }
+  expect json.pretty(log.to_json()) == json.pretty(expected)
+  expect AuditLog.from_json(with_run_in("{run_in}")) == log
+}
+
+test "a run-in that isn't a plain whole number, 0 or more, is refused" {
+  written = each("-1", "2.5", "3.0", `"3"`, "null", `3, "run_in": 3`, "9223372036854775808")
+  expect AuditLog.from_json(with_run_in(written)) fails json.Error { .. }
+}
+
+test "a measure that's left out is variance" {
+  unsaid = saved.replace(",\n    \"measure\": \"variance\"", "")
+  expect unsaid != saved and AuditLog.from_json(unsaid) == busy_trial().log
 }
