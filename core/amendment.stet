@@ -1,5 +1,5 @@
 // How a running trial's design may change.
-import ./design { Design, DesignError, Trait }
+import ./design { Design, DesignError, RunIn, Trait }
 
 // The whole design from here on, and whether balancing starts afresh with it.
 pub data Amendment { design: Design, begins_stage: Bool }
@@ -12,6 +12,7 @@ pub type AmendmentError =
   | moved_trait(Text)
   | dropped_level(trait_name: Text, level: Text)
   | moved_level(trait_name: Text, level: Text)
+  | changed_run_in(current: RunIn, revised: RunIn)
   | bad_design(DesignError)
   | needs_new_stage(added_group: Text)
 
@@ -26,6 +27,7 @@ pub AmendmentError is Shown {
       :dropped_level(name, level) => "the trait {name} can't drop the level {level}"
       :moved_level(name, level) =>
         "the trait {name} has to keep the level {level} in its place, with any new levels last"
+      :changed_run_in(from, to) => "the run-in can't be changed from {from} to {to}"
       :bad_design(error) => "the revised design is unsound: {error}"
       :needs_new_stage(name) => "adding the group {name} has to begin a new stage"
     }
@@ -38,6 +40,7 @@ pub spec fn Amendment.may_revise(self, current: Design) -> Bool {
     and current.groups.is_prefix_of(@design.groups)
     and @design.traits.size == current.traits.size
     and keeps_traits(current.traits, @design.traits)
+    and @design.run_in == current.run_in
     and (@begins_stage or @design.groups.size == current.groups.size)
 }
 
@@ -71,6 +74,7 @@ pub spec fn AmendmentError.is_true_of(self, current: Design, amendment: Amendmen
         and now.name == name
         and is_moved(level, kept.levels, now.levels)
     }
+    :changed_run_in(from, to) => from == current.run_in and to == revised.run_in and from != to
     :bad_design(error) => revised.has_fault(error)
     :needs_new_stage(name) =>
       not amendment.begins_stage and revised.groups.has(name) and not current.groups.has(name)
@@ -95,6 +99,7 @@ pub fn Amendment.check(self, current: Design) fails AmendmentError {
   }
 
   @check_traits(current)
+  if @design.run_in != current.run_in { fail :changed_run_in(current.run_in, @design.run_in) }
   @design.check() catch error { fail :bad_design(error) }
 
   // In the old stage, a new group would take most arrivals until it caught up.

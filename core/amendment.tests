@@ -59,3 +59,10 @@ test "the bias has to suit the revised groups" {
   expect verdict(Design { ..current(), bias: 0.4 })
     == "the revised design is unsound: the bias has to be at least 1 divided by the number of groups"
 }
+
+test "a run-in can't be added, and that's told after what's lost and before what's unsound" {
+  revised = Design { ..current(), run_in: 20 }
+  expect verdict(each(revised, Design { ..revised, bias: 0.4 }), each(false, true))
+    == "the run-in can't be changed from 0 to 20"
+  expect verdict(Design { ..revised, traits: [site()] }) == "the trait age can't be dropped"
+}
