@@ -14,8 +14,8 @@ import ./core/coin
 import ./core/decision { decide, only_one_decision_is_right }
 import ./core/design as designs { has_no_repeats }
 import ./core/history {
-  design_after, follows_method, is_closed_after, may_follow, open_after, stage_after,
-  subjects_after,
+  assignment_count, design_after, follows_method, is_closed_after, is_run_in_after, may_follow,
+  open_after, stage_after, subjects_after,
 }
 import ./core/imbalance
 import ./core/roster { Cell, Roster, TraitLevel, recount, stage_recount }
@@ -127,6 +127,7 @@ pub type Trial {
   closed: Set<Text>,
 }
   claim @log.design.is_sound() and @design.is_sound()
+  claim @design.run_in == @log.design.run_in
   claim every group in @closed { @design.groups.has(group) }
 
   // The log tells the whole story: the design, the stage, the subjects and the closed groups are
@@ -134,16 +135,20 @@ pub type Trial {
   claim identical(@design, design_after(@log.design, @log.entries))
   claim @roster.stage() == stage_after(@log.entries)
   claim identical(SpecMap.of(@roster.subjects), subjects_after(@log.entries))
+  claim @roster.subjects.size == assignment_count(@log.entries)
   claim every group: Text { @closed.has(group) == is_closed_after(@log.entries, group) }
 
   // Every entry is one that the method allows after those before it.
   claim follows_method(@log.design, @log.entries)
 
-  // Every decision in the log had fair odds for the bias of its time. Its subject is still in the
-  // group that it drew, and in the stage that it was made in.
+  // Every decision in the log had fair odds for the run-in or the bias of its time. Its subject is
+  // still in the group that it drew, and in the stage that it was made in.
   claim every at, entry in @log.entries {
     if entry is :assigned(made) {
-      made.follows_coin(design_after(@log.design, @log.entries[..at]).bias)
+      made.follows_coin(
+        design_after(@log.design, @log.entries[..at]).bias,
+        is_run_in_after(@log.design, @log.entries[..at]),
+      )
         and @roster.subjects.get(made.subject)?.group == made.group
         and @roster.subjects.get(made.subject)?.stage == stage_after(@log.entries[..at])
     }
@@ -206,14 +211,24 @@ pub fn Trial.open_groups(self) -> List<Text> {
   @design.groups.filter(group => not @closed.has(group))
 }
 
-// Whether the coin favors a group that scores better. Closing groups can turn that off, since a
-// bias of 0.5 favors the best of four, but is a fair coin between two.
+// Whether the next newcomer falls in the run-in. A new stage ends it, or else the odds there would
+// depend on how many were assigned in earlier stages.
+fn Trial.is_run_in(self) -> Bool {
+  claim result == is_run_in_after(@log.design, @log.entries)
+
+  @stage() == 1 and @roster.subjects.size < @design.run_in
+}
+
+// Whether the coin favors a group that scores better. It doesn't in the run-in. Closing groups can
+// turn it off too, since a bias of 0.5 favors the best of four, but is a fair coin between two.
 pub fn Trial.is_balancing(self) -> Bool {
   claim result
-    == (@open_groups().size >= 2 and @design.bias.units * @open_groups().size > 1_000_000)
+    == (not is_run_in_after(@log.design, @log.entries)
+      and @open_groups().size >= 2
+      and @design.bias.units * @open_groups().size > 1_000_000)
 
   open = @open_groups().size
-  open >= 2 and coin.is_above_even(@design.bias, open)
+  not @is_run_in() and open >= 2 and coin.is_above_even(@design.bias, open)
 }
 
 // The number of active subjects in a group who have this level of a trait, over all stages. It's
@@ -275,7 +290,7 @@ pub fn Trial.assign(edit self, id: Str, traits: Traits, draw: Draw) -> Decision 
         @stage(),
         (old self).open_groups(),
       )
-      and result.follows_coin(@design.bias)
+      and result.follows_coin(@design.bias, is_run_in_after(@log.design, old @log.entries))
   }
 
   // Nobody is placed in a closed group, and no open group is left without a chance.
@@ -297,7 +312,7 @@ pub fn Trial.assign(edit self, id: Str, traits: Traits, draw: Draw) -> Decision 
   open = @open_groups()
   if open.is_empty() { fail :no_open_group }
 
-  made = decide(@design, @roster, open, id, traits, draw)
+  made = decide(@design, @roster, open, id, traits, draw, @is_run_in())
   @roster.put(id, Subject { group: made.group, traits, stage: @stage() })
   @log.entries.push(:assigned(made))
   made
@@ -469,7 +484,16 @@ fn Trial.redo(edit self, entry: Entry) fails Refusal {
       again = @assign(made.subject, made.traits, made.draw)
       prove if may_follow(@log.design, earlier, entry) { identical(again, made) } by {
         open = open_after(@log.design, earlier)
-        only_one_decision_is_right(@design, subjects_after(earlier), @stage(), open, again, made)
+        is_run_in = is_run_in_after(@log.design, earlier)
+        only_one_decision_is_right(
+          @design,
+          subjects_after(earlier),
+          @stage(),
+          open,
+          is_run_in,
+          again,
+          made,
+        )
       }
     }
     :corrected(correction) => @correct(correction.subject, correction.traits)

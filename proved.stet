@@ -5,6 +5,7 @@ import ./core/coin { every_holder_can_win, every_holder_is_reached, ties_keep_th
 import ./core/decision {
   fuller_never_scores_better, is_share, only_the_stage_is_scored, only_one_decision_is_right,
 }
+import ./core/history { is_run_in_after }
 import ./core/roster { Cell, in_stage, other_stages_are_left_alone, recount_up_to }
 import ./minimization { AuditLog, Design, Draw, Fraction, Traits, Trial, draw_count }
 
@@ -132,10 +133,11 @@ pub fn earlier_stages_never_matter(
 
   spec (subjects, others, open) =
     (SpecMap.of(a.subjects()), SpecMap.of(b.subjects()), a.open_groups())
+  spec is_run_in = is_run_in_after(a.log.design, a.log.entries)
   first = a.assign(id, traits, draw) catch _ { return true }
   second = b.assign(id, traits, draw) catch _ { return true }
   proof only_the_stage_is_scored(a.design, subjects, others, a.stage(), open, traits)
-  proof only_one_decision_is_right(a.design, subjects, a.stage(), open, first, second)
+  proof only_one_decision_is_right(a.design, subjects, a.stage(), open, is_run_in, first, second)
   first == second
 }
 
@@ -255,6 +257,7 @@ pub fn resumed_trial_decides_alike(trial: Trial, id: Str, traits: Traits, draw: 
     SpecMap.of(trial.subjects()),
     trial.stage(),
     trial.open_groups(),
+    is_run_in_after(trial.log.design, trial.log.entries),
     first,
     second,
   )

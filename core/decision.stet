@@ -44,15 +44,21 @@ pub spec fn is_share(chance: F64, part: Int, whole: Int) -> Bool {
   0 < part <= whole <= draw_count and chance == F64(part) / F64(whole) and 0.0 < chance <= 1.0
 }
 
-// Whether the odds are the coin's for the recorded scores, and the group is the one that the draw
-// picks at those odds.
-pub spec fn Decision.follows_coin(self, bias: Bias) -> Bool {
+// Whether the odds are the coin's for the recorded scores, or one ticket each in the run-in, and
+// the group is the one that the draw picks at those odds.
+pub spec fn Decision.follows_coin(self, bias: Bias, is_run_in: Bool) -> Bool {
   scores = @odds.map(odds => odds.score)
   tickets = @odds.map(odds => odds.tickets)
-  tickets == tickets_for(scores, bias)
+  has_right_tickets = if is_run_in {
+    every held in tickets { held == 1 }
+  } else {
+    tickets == tickets_for(scores, bias)
+      and favors_best(scores, tickets, bias)
+      and has_chosen_odds(scores, tickets, bias)
+  }
+
+  has_right_tickets
     and is_fair(scores, tickets)
-    and favors_best(scores, tickets, bias)
-    and has_chosen_odds(scores, tickets, bias)
     and tickets.sum() <= draw_count
     and any at, odds in @odds { odds.group == @group and lands_on(@draw, tickets, at) }
 }
@@ -110,14 +116,15 @@ pub fn decide(
   subject: Str,
   traits: Traits,
   draw: Draw,
+  is_run_in: Bool,
 ) -> Decision {
   require 1 <= open.size <= max_groups
   claim result.subject == subject and identical(result.traits, traits) and result.draw == draw
   claim result.is_scored_from(design, SpecMap.of(roster.subjects), roster.stage(), open)
-  claim result.follows_coin(design.bias) and open.has(result.group)
+  claim result.follows_coin(design.bias, is_run_in) and open.has(result.group)
 
   scores = score_groups(design, roster, open, traits)
-  tickets = deal_tickets(scores, design.bias)
+  tickets = if is_run_in { List.filled(open.size, 1) } else { deal_tickets(scores, design.bias) }
   odds = List.filled_by(open.size, at => Odds {
     group: open[at],
     score: scores[at],
@@ -259,12 +266,13 @@ pub proof fn only_one_decision_is_right(
   subjects: SpecMap<Text, Subject>,
   stage: Int,
   open: [Text],
+  is_run_in: Bool,
   a: Decision,
   b: Decision,
 ) {
   require a.subject == b.subject, identical(a.traits, b.traits), a.draw == b.draw
-  require a.is_scored_from(design, subjects, stage, open), a.follows_coin(design.bias)
-  require b.is_scored_from(design, subjects, stage, open), b.follows_coin(design.bias)
+  require a.is_scored_from(design, subjects, stage, open), a.follows_coin(design.bias, is_run_in)
+  require b.is_scored_from(design, subjects, stage, open), b.follows_coin(design.bias, is_run_in)
   claim identical(a, b)
 
   tickets = a.odds.map(odds => odds.tickets)

@@ -24,7 +24,15 @@ fn uneven_roster() -> Roster {
 }
 
 fn place_newcomer(design: Design, draw: Draw) -> Decision {
-  decide(design, uneven_roster(), design.groups, "ed", person("old", "north"), draw)
+  decide(
+    design,
+    uneven_roster(),
+    design.groups,
+    "ed",
+    person("old", "north"),
+    draw,
+    is_run_in: false,
+  )
 }
 
 test "the group that leaves less imbalance gets the bias, and the draw decides" {
@@ -58,6 +66,7 @@ test "a chance is read without overflow, whatever tickets an unchecked log holds
 test "the smallest chance that a design allows isn't rounded to 0" {
   groups = List.filled_by(max_groups, at => if at == 0 { Text("a") } else { "other {at}" })
   design = Design { ..design_by(:range), groups, bias: 0.999999 }
-  decision = decide(design, uneven_roster(), groups, "ed", person("old", "south"), 0)
+  decision =
+    decide(design, uneven_roster(), groups, "ed", person("old", "south"), 0, is_run_in: false)
   expect decision.chance_of("a") == 1.0 / 29_999_000_000.0 and decision.group == "a"
 }

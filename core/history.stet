@@ -16,6 +16,15 @@ pub spec fn stage_after(entries: [Entry]) -> Int {
   1 + entries.count(entry => entry is :amended(amendment) and amendment.begins_stage)
 }
 
+pub spec fn assignment_count(entries: [Entry]) -> Int {
+  entries.count(entry => entry is :assigned(_))
+}
+
+// Whether a newcomer who arrives after these entries falls in the run-in.
+pub spec fn is_run_in_after(original: Design, entries: [Entry]) -> Bool {
+  stage_after(entries) == 1 and assignment_count(entries) < original.run_in
+}
+
 // Everyone who is assigned in these entries, in order of arrival, as they are after the last one.
 pub spec fn subjects_after(entries: [Entry]) -> SpecMap<Text, Subject> {
   last = entries.last() else return SpecMap<Text, Subject>()
@@ -61,7 +70,7 @@ pub spec fn may_follow(original: Design, earlier: [Entry], entry: Entry) -> Bool
     :assigned(made) => not subjects.has(made.subject)
       and design.describes(made.traits)
       and made.is_scored_from(design, subjects, stage_after(earlier), open_after(original, earlier))
-      and made.follows_coin(design.bias)
+      and made.follows_coin(design.bias, is_run_in_after(original, earlier))
     :corrected(correction) =>
       subjects.has(correction.subject) and design.describes(correction.traits)
     :withdrawn(id) => subjects.get(id) is some(subject) and subject.is_active

@@ -1,7 +1,8 @@
 // The owner's cases for amending a running trial.
 import minimization {
-  Amendment, AmendmentError, AuditLog, Bias, Decision, Design, Draw, Trait, Traits, Trial,
+  Amendment, AmendmentError, AuditLog, Bias, Design, Draw, Trait, Traits, Trial,
 }
+import ./samples { told }
 
 fn design_of(
   take groups: List<Text>,
@@ -14,13 +15,6 @@ fn design_of(
 const with_east: List<Text> = ["north", "south", "east"]
 
 fn at_site(site: Str) -> Traits { Map.of_pairs([("site", site)]) }
-
-// A decision in the cases' words.
-fn told(decision: Decision) -> Text {
-  scores = decision.odds.map(odds => "{odds.score}")
-  chances = decision.odds.map(odds => "{(decision.chance_of(odds.group) * 100.0).to_fixed(0)}%")
-  "scores {scores.join(" ")}, odds {chances.join(" ")}, to {decision.group}"
-}
 
 fn place(edit trial: Trial, id: Str, site: Str, draw: Draw) -> Text {
   told(trial.assign(id, at_site(site), draw))

@@ -1,5 +1,5 @@
 // A small trial for the other tests to start from.
-import minimization { Design, Trait, Traits, Trial }
+import minimization { Decision, Design, Trait, Traits, Trial }
 
 pub fn sample_design() -> Design {
   Design {
@@ -44,4 +44,11 @@ pub fn revised_design() -> Design {
     bias: 0.7,
     measure: :range,
   }
+}
+
+// A decision in the words of the owner's cases.
+pub fn told(decision: Decision) -> Text {
+  scores = decision.odds.map(odds => "{odds.score}")
+  chances = decision.odds.map(odds => "{(decision.chance_of(odds.group) * 100.0).to_fixed(0)}%")
+  "scores {scores.join(" ")}, odds {chances.join(" ")}, to {decision.group}"
 }

@@ -1,0 +1,137 @@
+// The owner's cases for a run-in, and how it meets stages.
+import json
+import minimization { AuditLog, Design, Draw, RunIn, Trait, Traits, Trial }
+import ./samples { told }
+
+fn plain_design() -> Design {
+  Design {
+    groups: ["a", "b"],
+    traits: [Trait { name: "site", levels: ["north", "south"] }],
+    bias: 0.8,
+  }
+}
+
+fn trial_with(run_in: RunIn) -> Trial { Trial.new(Design { ..plain_design(), run_in }) }
+
+fn north() -> Traits { Map.of_pairs([("site", "north")]) }
+
+fn place(edit trial: Trial, id: Str, draw: Draw) -> Text { told(trial.assign(id, north(), draw)) }
+
+// Checks that the newcomer is in the run-in, where each open group has just one ticket.
+fn place_evenly(edit trial: Trial, id: Str, draw: Draw) -> Text {
+  expect not trial.is_balancing()
+  decision = trial.assign(id, north(), draw)
+  expect decision.odds.all(odds => odds.tickets == 1)
+  told(decision)
+}
+
+fn trial_after_s2() -> Trial {
+  var trial = trial_with(run_in: 3)
+  expect place_evenly(edit trial, "s1", 0.1) == "scores 1 1, odds 50% 50%, to a"
+  expect place_evenly(edit trial, "s2", 0.3) == "scores 4 0, odds 50% 50%, to a"
+  trial
+}
+
+fn finish_run_in(edit trial: Trial) {
+  expect place_evenly(edit trial, "s3", 0.4) == "scores 9 1, odds 50% 50%, to a"
+  expect trial.is_balancing()
+  expect place(edit trial, "s4", 0.3) == "scores 16 4, odds 20% 80%, to b"
+}
+
+fn trial_after_s4() -> Trial {
+  var trial = trial_after_s2()
+  finish_run_in(edit trial)
+  trial
+}
+
+test "the run-in ends, and its subjects count in the tallies" {
+  trial = trial_after_s4()
+  expect trial.tally("a", "site", "north") == 3 and trial.tally("b", "site", "north") == 1
+}
+
+test "three groups have exactly even odds" {
+  var trial = Trial.new(Design { ..plain_design(), groups: ["a", "b", "c"], run_in: 2 })
+  expect place_evenly(edit trial, "s1", 0.1) == "scores 2 2 2, odds 33% 33% 33%, to a"
+  expect place_evenly(edit trial, "s2", 0.3) == "scores 8 2 2, odds 33% 33% 33%, to a"
+  expect place(edit trial, "s3", 0.3) == "scores 18 6 6, odds 10% 45% 45%, to b"
+}
+
+test "a withdrawn subject counts toward the run-in, and a refused call doesn't" {
+  var trial = trial_after_s2()
+  trial.withdraw("s2")
+  expect trial.assign("s1", north(), 0.3) fails :already_assigned("s1")
+  expect place_evenly(edit trial, "s3", 0.3) == "scores 4 0, odds 50% 50%, to a"
+  expect place(edit trial, "s4", 0.3) == "scores 9 1, odds 20% 80%, to b"
+}
+
+test "an assignment counts even if only one group was open" {
+  var trial = trial_with(run_in: 3)
+  trial.close("b")
+  expect place_evenly(edit trial, "s1", 0.9) == "scores 0, odds 100%, to a"
+  trial.reopen("b")
+  expect place_evenly(edit trial, "s2", 0.3) == "scores 4 0, odds 50% 50%, to a"
+  expect place_evenly(edit trial, "s3", 0.7) == "scores 9 1, odds 50% 50%, to b"
+  expect place(edit trial, "s4", 0.3) == "scores 4 0, odds 20% 80%, to b"
+}
+
+test "an amendment can't change the run-in, and its new bias waits for the end of it" {
+  var trial = trial_with(run_in: 2)
+  expect trial.assign("s1", north(), 0.1).group == "a"
+
+  before = copy trial.log
+  run_in: RunIn = each(3, 1, 0)
+  revised = Design { ..trial.design, run_in }
+  expect trial.amend(revised, each(false, true)) fails :bad_amendment(:changed_run_in(2, run_in))
+  expect trial.log == before
+
+  trial.amend(Design { ..trial.design, bias: 0.9 }, begins_stage: false)
+  expect place_evenly(edit trial, "s2", 0.3) == "scores 4 0, odds 50% 50%, to a"
+  expect place(edit trial, "s3", 0.15) == "scores 9 1, odds 10% 90%, to b"
+
+  var log = AuditLog.from_json(trial.log.to_json())
+  expect Trial.replay(log).log == trial.log
+  if edit log.entries[1] is :amended(amendment) { amendment.design.run_in = run_in }
+  expect Trial.replay(log) fails :refused(1, :bad_amendment(:changed_run_in(2, run_in)))
+}
+
+test "a new stage has no run-in of its own" {
+  var trial = trial_after_s4()
+  trial.amend(Design { ..trial.design, groups: ["a", "b", "c"] }, begins_stage: true)
+  expect place(edit trial, "s5", 0.1) == "scores 2 2 2, odds 33% 33% 33%, to a"
+  expect place(edit trial, "s6", 0.3) == "scores 8 2 2, odds 10% 45% 45%, to b"
+}
+
+// NOTES.md has this as an open question.
+test "a new stage ends the run-in, so its odds don't depend on how many came before" {
+  var trial = trial_with(run_in: 3)
+  for number in 0..each(0..5) { _ = trial.assign("earlier {number}", north(), 0.1) }
+  trial.amend(trial.design, begins_stage: true)
+  expect trial.is_balancing()
+  expect place(edit trial, "s1", 0.1) == "scores 1 1, odds 50% 50%, to a"
+  expect place(edit trial, "s2", 0.3) == "scores 4 0, odds 20% 80%, to b"
+}
+
+test "a trial that's saved in its run-in goes on as the original would" {
+  var resumed = Trial.replay(AuditLog.from_json(trial_after_s2().log.to_json()))
+  finish_run_in(edit resumed)
+  expect resumed.log == trial_after_s4().log
+}
+
+test "a log whose run-in is altered fails at the first decision that it changes" {
+  saved = trial_after_s4().log.to_json()
+  (altered, at) = each((`,"run_in":2`, 2), (`,"run_in":4`, 3), ("", 1))
+  log = AuditLog.from_json(saved.replace(`,"run_in":3`, altered))
+  expect Trial.replay(log) fails :wrong_decision(at, _)
+  expect AuditLog.from_json(saved.replace(`"run_in":3`, `"run_in":-1`)) fails json.Error { .. }
+}
+
+// The last version without run-ins wrote this.
+const saved_before: Str = embed "no_run_in.json"
+
+test "with no run-in, a trial decides and logs as it always has" {
+  var trial = each(Trial.new(plain_design()), trial_with(run_in: 0))
+  expect place(edit trial, "s1", 0.1) == "scores 1 1, odds 50% 50%, to a"
+  expect place(edit trial, "s2", 0.3) == "scores 4 0, odds 20% 80%, to b"
+  expect trial.log.to_json() + "\n" == saved_before
+  expect Trial.replay(AuditLog.from_json(saved_before)).log == trial.log
+}
