@@ -1,6 +1,6 @@
 // Compares a trial with a slow, plain version of the method, which keeps no tallies, uses floats,
 // and breaks ties by trying each tied group as the favorite.
-import minimization { AuditLog, Bias, Design, Draw, Measure, Trait, Trial, Weight }
+import minimization { AuditLog, Bias, Design, Draw, Measure, RunIn, Trait, Trial, Weight }
 import ./samples { person }
 
 // With so few values, random steps often name the same subject, group or level.
@@ -8,6 +8,7 @@ type Id = Int where 0 <= it < 12
 type Group = a | b | c | d | e | f
 type Age = young | middle | elderly
 type Site = north | south | east | west
+type ShortRunIn = RunIn where it <= 6
 
 // A design has the first so many groups and sites.
 type GroupCount = Int where 2 <= it <= 6
@@ -15,7 +16,7 @@ type SiteCount = Int where 1 <= it <= 4
 
 data Plan { groups: GroupCount, sites: SiteCount, bias: Bias, measure: Measure, age_weight: Weight }
 
-fn Plan.design(self) -> Design {
+fn Plan.design(self, run_in: RunIn) -> Design {
   Design {
     groups: Group.all[..@groups].map(group => Text(group.name)),
     traits: [
@@ -24,6 +25,7 @@ fn Plan.design(self) -> Design {
     ],
     bias: @bias,
     measure: @measure,
+    run_in,
   }
 }
 
@@ -39,10 +41,18 @@ type Step =
   | reopen(Group)
   | amend(Plan, begins_stage: Bool)
   | next_stage
+  | set_run_in(ShortRunIn)
 
 data Member { id: Id, group: Group, age: Age, site: Site, is_active: Bool, stage: Int }
 
-data Model { plan: Plan, stage: Int = 1, members: List<Member> = [], closed: List<Group> = [] }
+data Model {
+  plan: Plan,
+  run_in: RunIn,
+  run_in_left: Int,
+  stage: Int = 1,
+  members: List<Member> = [],
+  closed: List<Group> = [],
+}
 
 fn Model.open(self) -> List<Group> {
   Group.all.filter(group => @plan.has_group(group) and not @closed.has(group))
@@ -79,6 +89,7 @@ fn Model.scores(self, age: Age, site: Site) -> List<Int> {
 
 fn Model.chances(self, scores: [Int]) -> List<F64> {
   if scores.size == 1 { return [1.0] }
+  if @run_in_left > 0 { return scores.map(_ => 1.0 / F64(scores.size)) }
   bias = max(F64(@plan.bias), 1.0 / F64(scores.size))
   favorites =
     List.filled_by(scores.size, at => at).filter(at => scores.all(score => scores[at] <= score))
@@ -124,6 +135,11 @@ fn assign_in_both(edit trial: Trial, edit model: Model, id: Id, age: Age, site: 
       model.members.push(Member { id, group, age, site, is_active: true, stage: model.stage })
     }
   }
+
+  if model.run_in_left > 0 {
+    expect decision.odds.all(odds => odds.tickets == 1)
+    model.run_in_left -= 1
+  }
 }
 
 fn correct_in_both(edit trial: Trial, edit model: Model, id: Id, age: Age, site: Site) {
@@ -144,18 +160,22 @@ fn correct_in_both(edit trial: Trial, edit model: Model, id: Id, age: Age, site:
 }
 
 fn amend_in_both(edit trial: Trial, edit model: Model, plan: Plan, begins_stage: Bool) {
+  design = plan.design(model.run_in)
   if plan.groups < model.plan.groups {
-    expect trial.amend(plan.design(), begins_stage) fails :bad_amendment(:dropped_group(_))
+    expect trial.amend(design, begins_stage) fails :bad_amendment(:dropped_group(_))
   } else if plan.sites < model.plan.sites {
-    expect trial.amend(plan.design(), begins_stage) fails :bad_amendment(:dropped_level("site", _))
+    expect trial.amend(design, begins_stage) fails :bad_amendment(:dropped_level("site", _))
   } else if F64(plan.bias) < 1.0 / F64(plan.groups) {
-    expect trial.amend(plan.design(), begins_stage) fails :bad_amendment(:bad_design(:bias_too_low))
+    expect trial.amend(design, begins_stage) fails :bad_amendment(:bad_design(:bias_too_low))
   } else if plan.groups > model.plan.groups and not begins_stage {
-    expect trial.amend(plan.design(), begins_stage) fails :bad_amendment(:needs_new_stage(_))
+    expect trial.amend(design, begins_stage) fails :bad_amendment(:needs_new_stage(_))
   } else {
-    trial.amend(plan.design(), begins_stage)
+    trial.amend(design, begins_stage)
     model.plan = plan
-    if begins_stage { model.stage += 1 }
+    if begins_stage {
+      model.stage += 1
+      model.run_in_left = 0
+    }
   }
 }
 
@@ -191,6 +211,13 @@ fn step_in_both(edit trial: Trial, edit model: Model, step: Step) {
     }
     :amend(plan, begins_stage) => amend_in_both(edit trial, edit model, plan, begins_stage)
     :next_stage => amend_in_both(edit trial, edit model, model.plan, true)
+    :set_run_in(run_in) => if run_in == model.run_in {
+      amend_in_both(edit trial, edit model, model.plan, false)
+    } else {
+      expect trial.amend(model.plan.design(run_in), false) fails :bad_amendment(
+        :changed_run_in(_, _)
+      )
+    }
   }
 }
 
@@ -212,9 +239,10 @@ fn expect_tallies(
 }
 
 fn expect_agreement(trial: Trial, model: Model) {
-  expect trial.design == model.plan.design() and trial.stage() == model.stage
+  expect trial.design == model.plan.design(model.run_in) and trial.stage() == model.stage
   open = model.open().size
-  expect trial.is_balancing() == (open >= 2 and F64(model.plan.bias) > 1.0 / F64(open))
+  expect trial.is_balancing()
+    == (model.run_in_left == 0 and open >= 2 and F64(model.plan.bias) > 1.0 / F64(open))
   expect trial.subjects().keys() == model.members.map(member => "{member.id}")
   expect model.members.all(member => trial.group_of("{member.id}") == member.group.name)
   for member in model.members {
@@ -242,11 +270,15 @@ test "a trial agrees with the plain version, and so does a replay of its saved l
   bias: FourWayBias,
   measure: Measure,
   age_weight: Weight,
+  short: ShortRunIn,
   steps: List<Step>,
   next: Step,
 ) {
-  var model = Model { plan: Plan { groups: 4, sites: 3, bias, measure, age_weight } }
-  var trial = Trial.new(model.plan.design())
+  // Every history is also tried with no run-in, which leaves more of its decisions to the bias.
+  run_in: RunIn = each(0, short)
+  plan = Plan { groups: 4, sites: 3, bias, measure, age_weight }
+  var model = Model { plan, run_in, run_in_left: run_in }
+  var trial = Trial.new(model.plan.design(model.run_in))
   for step in steps {
     step_in_both(edit trial, edit model, step)
     expect_agreement(trial, model)
