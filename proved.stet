@@ -133,7 +133,15 @@ pub fn earlier_stages_never_matter(
 
   spec (subjects, others, open) =
     (SpecMap.of(a.subjects()), SpecMap.of(b.subjects()), a.open_groups())
+
+  // The run-in counts every subject, but only in stage 1, when none is from an earlier stage.
   spec is_run_in = is_run_in_after(a.log.design, a.log.entries)
+  prove if a.stage() == 1 {
+    in_stage(subjects, 1).size == a.subjects().size
+      and in_stage(others, 1).size == b.subjects().size
+  }
+
+  prove is_run_in == is_run_in_after(b.log.design, b.log.entries)
   first = a.assign(id, traits, draw) catch _ { return true }
   second = b.assign(id, traits, draw) catch _ { return true }
   proof only_the_stage_is_scored(a.design, subjects, others, a.stage(), open, traits)
