@@ -163,6 +163,9 @@ pub type Trial {
       }
   }
 
+  // Once the run-in is over, no call brings it back.
+  claim every pub method { (old self).is_run_in() or not @is_run_in() }
+
 pub fn Trial.new(take design: Design) -> Trial fails DesignError {
   claim succeeds == (old design).is_sound()
   claim if fails error { (old design).has_fault(error) }
@@ -223,7 +226,7 @@ fn Trial.is_run_in(self) -> Bool {
 // turn it off too, since a bias of 0.5 favors the best of four, but is a fair coin between two.
 pub fn Trial.is_balancing(self) -> Bool {
   claim result
-    == (not is_run_in_after(@log.design, @log.entries)
+    == ((@stage() > 1 or @subjects().size >= @design.run_in)
       and @open_groups().size >= 2
       and @design.bias.units * @open_groups().size > 1_000_000)
 

@@ -1,7 +1,9 @@
 // Laws about what must never happen to an experimenter, which don't restate how scores and odds are
 // worked out. This file is only here for its proofs, and the package's users can't import it.
 import ./core/audit { copy_is_same_log }
-import ./core/coin { every_holder_can_win, every_holder_is_reached, ties_keep_the_bias }
+import ./core/coin {
+  every_holder_can_win, every_holder_is_reached, only_one_holder_wins, ties_keep_the_bias,
+}
 import ./core/decision {
   fuller_never_scores_better, is_share, only_the_stage_is_scored, only_one_decision_is_right,
 }
@@ -113,6 +115,29 @@ pub fn balancing_shows_in_the_odds(
   odds[best].tickets > odds[other].tickets
 }
 
+// A newcomer in the run-in is as likely to join one open group as another, and whoever enrolls them
+// can't sway that by their traits. With any others, the same draw gives the same group.
+pub fn run_in_ignores_traits(
+  trial: Trial,
+  id: Str,
+  traits: Traits,
+  other_traits: Traits,
+  draw: Draw,
+) -> Bool {
+  claim result
+
+  if trial.stage() > 1 or trial.subjects().size >= trial.design.run_in { return true }
+  var one = copy trial, other = copy trial
+  first = one.assign(id, traits, draw) catch _ { return true }
+  second = other.assign(id, other_traits, draw) catch _ { return true }
+  spec tickets = first.odds.map(odds => odds.tickets)
+  prove second.odds.map(odds => odds.tickets) == tickets
+  proof only_one_holder_wins(tickets, draw)
+  first.odds.map(odds => odds.group) == trial.open_groups()
+    and first.odds.all(odds => odds.tickets == 1)
+    and first.group == second.group
+}
+
 // A newcomer's odds never depend on anyone from an earlier stage. Two trials that agree on their
 // design, their open groups and this stage's subjects decide alike, whoever else they've had.
 pub fn earlier_stages_never_matter(
@@ -213,7 +238,7 @@ pub fn stage_tallies_add_up(trial: Trial, cell: Cell) -> Bool {
 
 // A real log always replays, and rebuilds the trial that wrote it. That has the same subjects in
 // the same order, with the same groups, stages, traits and withdrawals, and the same design, stage,
-// open groups and tallies.
+// open groups and tallies. It's balancing just if the original is.
 pub fn replay_rebuilds_the_trial(trial: Trial) -> ProofOnly<Bool> {
   claim result
 
@@ -227,6 +252,7 @@ spec fn is_same_trial(a: Trial, b: Trial) -> Bool {
     and a.stage() == b.stage()
     and identical(a.subjects().entry_list(), b.subjects().entry_list())
     and a.open_groups() == b.open_groups()
+    and a.is_balancing() == b.is_balancing()
     and every cell: Cell {
       a.tally(cell.group, cell.trait_name, cell.level)
           == b.tally(cell.group, cell.trait_name, cell.level)
