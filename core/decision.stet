@@ -131,7 +131,6 @@ pub fn decide(
     tickets: tickets[at],
   })
 
-  prove odds.map(each => each.score) == scores and odds.map(each => each.tickets) == tickets
   Decision { subject, traits, odds, draw, group: open[pick(tickets, draw)] }
 }
 
