@@ -47,7 +47,7 @@ demo/main.stet is a longer example, with a correction, a withdrawal and an audit
 | `subjects()`, `group_of(id)`, `stage_of(id)` | Read the subjects. An unknown id gives none. |
 | `tally(group, trait_name, level)` | Counts active subjects over the whole trial. It's none for a name that the design in force doesn't have. |
 | `stage_tally(stage, group, trait_name, level)` | Counts one stage's. It's also none for a stage that the trial hasn't had. |
-| `is_balancing()` | Whether two or more groups are open, and the bias is above an even share among them. |
+| `is_balancing()` | Whether any run-in is over, two or more groups are open, and the bias is above an even share among them. |
 | `log` | The original design and every change so far. It has `to_json()`, and `AuditLog.from_json` reads that. |
 | `Trial.replay(log)` | Rebuilds a trial, or fails at the first entry that it wouldn't have written. |
 
@@ -72,7 +72,7 @@ revised.groups.push("book")
 trial.amend(revised, begins_stage: true)
 ```
 
-An amendment may add groups, add levels to a trait, and change the bias, the weights and the measure. It has to be a design that a new trial would accept, and to keep every group, trait and level in its order, with new ones after the old. It can't add a trait. Anything else is refused with `bad_amendment`, which says what's at fault. New groups start open, and closed ones stay closed.
+An amendment may add groups, add levels to a trait, and change the bias, the weights and the measure. It has to be a design that a new trial would accept, and to keep every group, trait and level in its order, with new ones after the old. It can't add a trait or change the run-in. Anything else is refused with `bad_amendment`, which says what's at fault. New groups start open, and closed ones stay closed.
 
 A trial starts in stage 1, and a subject belongs for good to the stage in which they were assigned. Scores count only the current stage's active subjects. Earlier ones can still be corrected, to any level now in force, or withdrawn. That changes their own stage's tallies and the whole trial's, but no newcomer's odds.
 
@@ -80,16 +80,37 @@ A trial starts in stage 1, and a subject belongs for good to the stage in which 
 - **When you add a group, you have to.** Otherwise it would take most arrivals until it caught up, so it would be easy to guess and have few controls from its own time.
 - **When you reopen a group that has fallen far behind,** for the same reason. Closing and reopening begin no stage, so call `trial.amend(trial.design, begins_stage: true)`.
 - **Not just to add a level, or to change the bias, the weights or the measure.** A new stage never makes up for the imbalance that earlier ones left, so many short stages balance the whole trial less well.
+- **Not during a run-in, if it can wait.** A new stage ends the run-in.
 
 To drop a group, close it, and then check `is_balancing()`. The bias is never scaled, so 0.5 favors the best of four groups but is a fair coin between two. Amend the bias if that happens.
 
 Each amendment is an entry in the log, and a replay checks every entry against the design and the stage of its time. Logs from before there were amendments still replay, and can then be amended. Earlier versions of this package can't read a log that has an amendment.
 
+## Starting with a run-in
+While a trial is small, someone who tracks its assignments can often guess the next one. To place the first subjects by a fair coin, give the design a `run_in`, which is 0 if it's left out:
+
+```stet
+var trial = Trial.new(Design {
+  groups: ["video", "tutor", "book"],
+  traits: [Trait { name: "age", levels: ["under 40", "40 or over"] }],
+  bias: 0.8,
+  run_in: 20,  // The bias applies from the 21st subject on.
+})
+```
+
+In the run-in, each open group has one ticket, so the odds are exactly even, and `is_balancing()` is false. Scores are recorded as usual, and the subjects count in the tallies, so the coin works against their imbalance afterward.
+
+- **Every assignment counts,** even if only one group was open or the subject later withdraws. A refused call doesn't.
+- **It happens once, and can't be amended.** A revised design has to give the same `run_in`, even after it's over.
+- **A new stage ends it early,** since a stage's odds never depend on earlier stages' subjects, or on how many there were. Adding a group needs a new stage, so to keep the whole run-in, add the group afterward. Other amendments leave it running.
+
+The log has the run-in in its design, and a replay checks each decision against it. Earlier versions of this package can't read such a log. With no run-in, the log is just as it was.
+
 ## How a newcomer is placed
 This is Pocock and Simon's method, for groups of equal size.
 
 1. **Scores.** Suppose that the newcomer joins some open group. For each trait, count the current stage's active subjects at the newcomer's level in every open group, and measure how uneven those counts are. That group's score is the sum over the traits, each times its `weight`. The design's `measure` is `:variance`, the default, which is their variance times the square of the number of open groups, or `:range`, which is the largest count minus the smallest.
-2. **Odds.** The lowest score gets the `bias`, and the other groups split the rest evenly. Groups that tie for lowest pool their shares, and split them evenly. With three groups and a bias of 0.8, that's 80%, 10% and 10%, or 45%, 45% and 10% if two tie. Odds are recorded exactly, as whole numbers of `tickets`.
+2. **Odds.** The lowest score gets the `bias`, and the other groups split the rest evenly. Groups that tie for lowest pool their shares, and split them evenly. With three groups and a bias of 0.8, that's 80%, 10% and 10%, or 45%, 45% and 10% if two tie. Odds are recorded exactly, as whole numbers of `tickets`. In the run-in, each open group gets one ticket instead.
 3. **The draw.** The open groups divide the line from 0 to 1 by their odds, in the design's order. The newcomer joins the one that the draw lands on. With a uniform draw, each chance matches the recorded odds to within 10⁻¹⁵.
 
 The bias has up to six places. It's below 1, and at least 1 divided by the number of groups. A design has from 2 to 30,000 groups, since with many more, the odds would be finer than a draw.
@@ -97,15 +118,16 @@ The bias has up to six places. It's below 1, and at least 1 divided by the numbe
 ## What's proved
 **Designs**
 - `Trial.new` accepts a design exactly when it has from 2 to 30,000 different groups, a bias of at least an even share, and one or more differently named traits, each with one or more levels and none of them twice. Otherwise its error names a fault that the design really has.
-- `amend` accepts a design exactly when `Trial.new` would, it keeps every group, trait and level in its place, it adds no trait, and it begins a stage if it adds a group. Otherwise its error names a fault that the amendment really has.
+- `amend` accepts a design exactly when `Trial.new` would, it keeps every group, trait and level in its place, it adds no trait, it keeps the run-in, and it begins a stage if it adds a group. Otherwise its error names a fault that the amendment really has.
 
 **Decisions**
-- The recorded scores are those of step 1, for the design in force and a recount of the current stage's active subjects, and the odds are exactly those of step 2, in a tie too. If the bias is below an even share among the open groups, their odds are even.
-- Groups with equal scores get equal odds, and a worse score never gets better odds. If the bias is above an even share, a best group is always likelier than a worse one, and the best groups together have at least the bias.
+- The recorded scores are those of step 1, for the design in force and a recount of the current stage's active subjects, and the odds are exactly those of step 2, in the run-in and in a tie too. If the bias is below an even share among the open groups, their odds are even.
+- Groups with equal scores get equal odds, and a worse score never gets better odds. Outside the run-in, if the bias is above an even share, a best group is always likelier than a worse one, and the best groups together have at least the bias.
+- A newcomer is in the run-in exactly when the trial is in stage 1 and its log has fewer assignments than `run_in`, so never if that's 0. Each open group then has one ticket, and a draw gives the same group whatever their traits. Once the run-in is over, no call brings it back.
 - If in the current stage one group has no more active subjects than another at each of the newcomer's levels, its odds are at least as good.
 - Earlier stages never affect a newcomer's odds. Two trials with the same design, open groups, stage number and subjects in that stage give a newcomer whom both accept the same decision. Correcting or withdrawing someone from an earlier stage doesn't change the next decision.
 - A newcomer who arrives straight after a stage begins has even odds.
-- `is_balancing` is true exactly when two or more groups are open and the bias is above an even share among them. Then a best group is likelier than a worse one, and otherwise the odds are even.
+- `is_balancing` is true exactly when the next newcomer isn't in the run-in, two or more groups are open, and the bias is above an even share among them. Then a best group is likelier than a worse one, and otherwise the odds are even.
 - The group is the one that the draw lands on. The numbers below `draw_count`, from 0, give every draw once. Of the 10¹⁵ draws, the number that pick a group is less than one away from its share of the tickets.
 - `draw_from_text` gives the number that Stet reads from the text if that's at least 0 and below 1, and otherwise none.
 - For every open group there's a draw that places the newcomer there. Nobody is placed in a closed group.
@@ -119,10 +141,10 @@ The bias has up to six places. It's below 1, and at least 1 divided by the numbe
 - The reason that's given for a refusal is a true one.
 
 **Audits**
-- A log replays exactly when its design is sound and each entry is one that the method allows after the entries before it, under the design and the stage then in force. So each decision in it has the scores that those entries give, the odds for those scores, and the group that its draw lands on, and each amendment is one that `amend` accepts. core/history.stet has the rule.
+- A log replays exactly when its design is sound and each entry is one that the method allows after the entries before it, under the design and the stage then in force. So each decision in it has the scores that those entries give, the odds for those scores or for the run-in, and the group that its draw lands on, and each amendment is one that `amend` accepts. core/history.stet has the rule.
 - When a replay fails at an entry, that's the first wrong one. A `refused` gives a true reason, and a `wrong_decision` holds the method's decision for the recorded subject, traits and draw.
 - No log can make a replay panic, except while it works out scores.
-- Every real log replays, amended or not. The rebuilt trial has the same subjects in the same order, with the same groups, stages, traits and withdrawals, and the same design, stage, open groups and tallies. It places the next newcomer just as the original would.
+- Every real log replays, amended or not, and in its run-in or not. The rebuilt trial has the same subjects in the same order, with the same groups, stages, traits and withdrawals, and the same design, stage, open groups and tallies. It places the next newcomer just as the original would.
 - A log reads back from its JSON unchanged, and rebuilds the same trial then too.
 
 **Where the proofs stop**
@@ -134,7 +156,7 @@ The bias has up to six places. It's below 1, and at least 1 divided by the numbe
 ## What's only tested
 - The wording of every error, and that it's one line that's safe to print, whatever names a log holds.
 - Making a draw from a float.
-- That a log from before there were amendments still replays, and that a trial that's never amended still writes it.
+- That a log from before there were amendments or run-ins still replays, and that a trial that has neither still writes it, byte for byte.
 - The layout of the JSON, that a log still replays after another program has respelled its decimals or reordered its traits, and that `from_json` refuses an unknown or repeated field, or a number out of range.
 - That scoring a made-up log doesn't panic, and that a replay's memory is in proportion to its log.
 - That whole trials come out better balanced than by a fair coin.
