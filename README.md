@@ -116,20 +116,23 @@ This is Pocock and Simon's method, for groups of equal size.
 The bias has up to six places. It's below 1, and at least 1 divided by the number of groups. A design has from 2 to 30,000 groups, since with many more, the odds would be finer than a draw.
 
 ## What's proved
+An *even share* is 1 divided by the number of groups: all of them for a design, and the open ones for a decision. A *best* group is one with the lowest score.
+
 **Designs**
-- `Trial.new` accepts a design exactly when it has from 2 to 30,000 different groups, a bias of at least an even share, and one or more differently named traits, each with one or more levels and none of them twice. Otherwise its error names a fault that the design really has.
-- `amend` accepts a design exactly when `Trial.new` would, it keeps every group, trait and level in its place, it adds no trait, it keeps the run-in, and it begins a stage if it adds a group. Otherwise its error names a fault that the amendment really has.
+- `Trial.new` accepts a design exactly when it has from 2 to 30,000 groups, a bias of at least an even share, and at least one trait, each with at least one level, and it lists no group, trait or level of a trait twice.
+- `amend` accepts a design exactly when `Trial.new` would, it keeps every group, trait and level in its place, it adds no trait, it keeps the run-in, and it begins a stage if it adds a group.
+- When either refuses, its error names a fault that's really there.
 
 **Decisions**
-- The recorded scores are those of step 1, for the design in force and a recount of the current stage's active subjects, and the odds are exactly those of step 2, in the run-in and in a tie too. If the bias is below an even share among the open groups, their odds are even.
-- Groups with equal scores get equal odds, and a worse score never gets better odds. Outside the run-in, if the bias is above an even share, a best group is always likelier than a worse one, and the best groups together have at least the bias.
-- A newcomer is in the run-in exactly when the trial is in stage 1 and its log has fewer assignments than `run_in`, so never if that's 0. Each open group then has one ticket, and a draw gives the same group whatever their traits. Once the run-in is over, no call brings it back.
-- If in the current stage one group has no more active subjects than another at each of the newcomer's levels, its odds are at least as good.
-- Earlier stages never affect a newcomer's odds. Two trials with the same design, open groups, stage number and subjects in that stage give a newcomer whom both accept the same decision. Correcting or withdrawing someone from an earlier stage doesn't change the next decision.
+- The recorded scores and odds are exactly those of steps 1 and 2 above, for the design in force and a recount of the current stage's active subjects. But if so many groups are closed that the bias is below an even share, the odds are even.
+- Groups with equal scores get equal odds, and a worse score never gets better odds.
+- `is_balancing` is true exactly when the next newcomer isn't in the run-in, two or more groups are open, and the bias is above an even share. Then a best group is likelier than a worse one, and the best groups together have at least the bias. Otherwise the odds are even.
+- The run-in lasts until `run_in` subjects have been assigned or a new stage begins, whichever comes first, and never comes back. In it, each open group has one ticket, and a draw gives the same group whatever the newcomer's traits.
+- If in the current stage one open group has no more active subjects than another at each of the newcomer's levels, its odds are at least as good.
+- Earlier stages never affect a newcomer's odds. If two trials have the same design, open groups, stage number and subjects in that stage, and both accept a newcomer, then the same draw gives the same decision. Correcting or withdrawing someone from an earlier stage doesn't change the next decision.
 - A newcomer who arrives straight after a stage begins has even odds.
-- `is_balancing` is true exactly when the next newcomer isn't in the run-in, two or more groups are open, and the bias is above an even share among them. Then a best group is likelier than a worse one, and otherwise the odds are even.
-- The group is the one that the draw lands on. The numbers below `draw_count`, from 0, give every draw once. Of the 10¹⁵ draws, the number that pick a group is less than one away from its share of the tickets.
-- `draw_from_text` gives the number that Stet reads from the text if that's at least 0 and below 1, and otherwise none.
+- The group is the one that the draw lands on. If all 10¹⁵ draws are equally likely, each group's real chance is within 10⁻¹⁵ of its recorded odds. `Draw.units` turns the numbers from 0 to `draw_count - 1` into just those draws.
+- `draw_from_text` gives a draw exactly when Stet's decimal reader takes the text as a number that's at least 0 and below 1. The draw is that number.
 - For every open group there's a draw that places the newcomer there. Nobody is placed in a closed group.
 - For a decision that `assign` made, `chance_of` is a group's tickets divided by all the tickets, as a float. That's above 0 for a group that was open, and 0 for any other name.
 
@@ -137,27 +140,28 @@ The bias has up to six places. It's below 1, and at least 1 divided by the numbe
 - Tallies always equal a recount of the active subjects. So do each stage's, and those add up to the whole trial's.
 - An amendment puts its design in force, moves to the next stage just if it's asked to, and leaves every subject alone. New groups are open, and the others stay as they were. No other call changes the design or the stage.
 - Nobody's group or stage ever changes, and no id is assigned twice. `group_of` and `stage_of` are none for anyone who hasn't been assigned. A correction changes only that subject's traits.
-- Each change adds its entry to the log, and leaves the original design and the earlier entries alone, with their recorded odds. A call that's refused changes nothing, and a valid call on a trial is never refused.
-- The reason that's given for a refusal is a true one.
+- Each change adds its entry to the log, and leaves the original design and the earlier entries alone, with their recorded odds.
+- A valid call is never refused. One that's refused changes nothing, and gives a true reason.
 
 **Audits**
-- A log replays exactly when its design is sound and each entry is one that the method allows after the entries before it, under the design and the stage then in force. So each decision in it has the scores that those entries give, the odds for those scores or for the run-in, and the group that its draw lands on, and each amendment is one that `amend` accepts. core/history.stet has the rule.
-- When a replay fails at an entry, that's the first wrong one. A `refused` gives a true reason, and a `wrong_decision` holds the method's decision for the recorded subject, traits and draw.
-- No log can make a replay panic, except while it works out scores.
-- Every real log replays, amended or not, and in its run-in or not. The rebuilt trial has the same subjects in the same order, with the same groups, stages, traits and withdrawals, and the same design, stage, open groups and tallies. It places the next newcomer just as the original would.
+- A log replays exactly when `Trial.new` accepts its design, and a trial could have written each entry after the ones before it. So each decision has the right scores, the very tickets that `assign` would have dealt, and the group that its draw lands on. Each amendment is one that `amend` accepts. core/history.stet has the rule.
+- When a replay fails at an entry, that's the first wrong one. The error is either `refused`, with a true reason, or `wrong_decision`, with the right decision for the recorded subject, traits and draw.
+- No log can make `Trial.replay` panic, except while it works out scores or adds up tickets. This doesn't cover reading the log with `from_json`.
+- Every log that a trial wrote replays, amended or not, and in its run-in or not. The rebuilt trial has the same subjects in the same order, with the same groups, stages, traits and withdrawals, and the same design, stage, open groups and tallies. It places the next newcomer just as the original would.
 - A log reads back from its JSON unchanged, and rebuilds the same trial then too.
 
 **Where the proofs stop**
-- Apart from the one on a replay's panics, they're about calls that return, and none is about memory or time. Indexes and sums that the compiler hasn't proved safe are checked at run time. A score would take a log of about a trillion traits to overflow.
-- They take the draws as given, and don't show that a log is authentic. See the three things that are up to you, above.
+- Apart from the one on a replay's panics, they say what happens if a call doesn't panic, and none is about memory or time. An index or a sum that isn't proved safe is checked at run time, and panics if it's out of range. A score couldn't overflow until subjects times traits came to about a trillion.
+- They don't show that your draws are fair. With draws of only a few places, the real chances can differ from the recorded odds, and an open group may have none.
+- They don't show that a log is authentic. Even its bias or its run-in can be changed unnoticed, if no decision so far would differ. See the three things that are up to you, above.
 - `AuditLog.from_json` doesn't check a log's decisions, so replay a log before you rely on its odds or on `chance_of`.
-- They assume the claims of Stet's standard library. The proof that a log replays from JSON also takes two Maps with the same entries in the same order to be the same.
+- They assume that Stet's standard library does what it claims, and that two Maps with the same entries in the same order behave alike.
 
 ## What's only tested
 - The wording of every error, and that it's one line that's safe to print, whatever names a log holds.
 - Making a draw from a float.
 - That a log from before there were amendments or run-ins still replays, and that a trial that has neither still writes it, byte for byte.
-- The layout of the JSON, that a log still replays after another program has respelled its decimals or reordered its traits, and that `from_json` refuses an unknown or repeated field, or a number out of range.
+- The layout of the JSON, that a log still replays after another program has respelled its decimals or reordered its traits, and that `from_json` refuses an unknown or repeated field, or a number out of range, without a panic.
 - That scoring a made-up log doesn't panic, and that a replay's memory is in proportion to its log.
 - That whole trials come out better balanced than by a fair coin.
 
