@@ -1,21 +1,7 @@
 // The owner's cases for a run-in, and how it meets stages.
 import json
-import minimization { AuditLog, Design, Draw, RunIn, Trait, Traits, Trial }
-import ./samples { told }
-
-fn plain_design() -> Design {
-  Design {
-    groups: ["a", "b"],
-    traits: [Trait { name: "site", levels: ["north", "south"] }],
-    bias: 0.8,
-  }
-}
-
-fn trial_with(run_in: RunIn) -> Trial { Trial.new(Design { ..plain_design(), run_in }) }
-
-fn north() -> Traits { Map.of_pairs([("site", "north")]) }
-
-fn place(edit trial: Trial, id: Str, draw: Draw) -> Text { told(trial.assign(id, north(), draw)) }
+import minimization { AuditLog, Design, Draw, RunIn, Trial }
+import ./samples { north, place, plain_design, told, trial_with }
 
 // Checks that the newcomer is in the run-in, where each open group has just one ticket.
 fn place_evenly(edit trial: Trial, id: Str, draw: Draw) -> Text {

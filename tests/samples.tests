@@ -1,5 +1,5 @@
 // A small trial for the other tests to start from.
-import minimization { Decision, Design, Trait, Traits, Trial }
+import minimization { Decision, Design, Draw, RunIn, Trait, Traits, Trial }
 
 pub fn sample_design() -> Design {
   Design {
@@ -44,6 +44,23 @@ pub fn revised_design() -> Design {
     bias: 0.7,
     measure: :range,
   }
+}
+
+// The design that the owner's cases start from.
+pub fn plain_design() -> Design {
+  Design {
+    groups: ["a", "b"],
+    traits: [Trait { name: "site", levels: ["north", "south"] }],
+    bias: 0.8,
+  }
+}
+
+pub fn trial_with(run_in: RunIn) -> Trial { Trial.new(Design { ..plain_design(), run_in }) }
+
+pub fn north() -> Traits { Map.of_pairs([("site", "north")]) }
+
+pub fn place(edit trial: Trial, id: Str, draw: Draw) -> Text {
+  told(trial.assign(id, north(), draw))
 }
 
 // A decision in the words of the owner's cases.

@@ -1,0 +1,34 @@
+// A saved log is a record of what happened, so it stays usable even if it has slips in it.
+import minimization { AuditLog, Trial }
+import ./samples { place }
+
+// An earlier version wrote this. It begins a stage in a run-in of 20, and then assigns "s1 " to a
+// and the empty id to b.
+const saved: Str = embed "old_slips.json"
+
+fn resumed() -> Trial { Trial.replay(AuditLog.from_json(saved)) }
+
+test "the log replays, and is written back byte for byte" {
+  expect resumed().log.to_json() + "\n" == saved
+}
+
+test "its stage ended the run-in, so the coin balances and another stage can begin" {
+  var trial = resumed()
+  expect trial.is_balancing()
+  expect place(edit trial, "s3", 0.3) == "scores 6 6 0, odds 10% 10% 80%, to c"
+  trial.amend(trial.design, begins_stage: true)
+  expect trial.stage() == 3
+}
+
+test "its subjects can be read, corrected and withdrawn, under their exact ids" {
+  var trial = resumed()
+  (id, group) = each(("s1 ", "a"), ("", "b"))
+  expect trial.group_of(id) == group and trial.stage_of(id) == 2 and trial.group_of("s1") is none
+
+  trial.correct(id, Map.of_pairs([("site", "south")]))
+  expect trial.tally(group, "site", "south") == 1
+  trial.withdraw(id)
+  expect trial.tally(group, "site", "south") == 0
+
+  expect Trial.replay(AuditLog.from_json(trial.log.to_json())).subjects() == trial.subjects()
+}
