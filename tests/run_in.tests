@@ -87,6 +87,30 @@ test "a new stage has no run-in of its own" {
   expect place(edit trial, "s6", 0.3) == "scores 8 2 2, odds 10% 45% 45%, to b"
 }
 
+fn stage_verdict(edit trial: Trial, take groups: List<Text>) -> Text {
+  trial.amend(Design { ..trial.design, groups }, begins_stage: true) catch refusal {
+    return "{refusal}"
+  }
+
+  "accepted"
+}
+
+const has_to_wait = "a new stage can't begin until the run-in is over"
+
+test "a stage has to wait for the end of the run-in" {
+  var trial = trial_with(run_in: 3)
+  expect stage_verdict(edit trial, ["a", "b", "c"]) == has_to_wait
+  expect place_evenly(edit trial, "s1", 0.1) == "scores 1 1, odds 50% 50%, to a"
+  expect place_evenly(edit trial, "s2", 0.3) == "scores 4 0, odds 50% 50%, to a"
+  expect stage_verdict(edit trial, ["a", "b"]) == has_to_wait
+  expect trial.log.entries.size == 2
+  expect place_evenly(edit trial, "s3", 0.4) == "scores 9 1, odds 50% 50%, to a"
+
+  expect stage_verdict(edit trial, ["a", "b", "c"]) == "accepted"
+  expect place(edit trial, "s4", 0.1) == "scores 2 2 2, odds 33% 33% 33%, to a"
+  expect place(edit trial, "s5", 0.3) == "scores 8 2 2, odds 10% 45% 45%, to b"
+}
+
 // NOTES.md has this as an open question.
 test "a new stage ends the run-in, so its odds don't depend on how many came before" {
   var trial = trial_with(run_in: 3)
