@@ -163,6 +163,11 @@ pub type Trial {
       }
   }
 
+  // No call cuts the run-in short. It only ends when the trial has all of the run-in's subjects.
+  claim every pub method {
+    if (old self).is_run_in() { @is_run_in() or @subjects().size == @design.run_in }
+  }
+
   // Once the run-in is over, no call brings it back.
   claim every pub method { (old self).is_run_in() or not @is_run_in() }
 
