@@ -1,7 +1,7 @@
 # Notes
 
 ## Open questions about the spec
-**Should a run-in carry on into a new stage?** Today a new stage ends it, even if nobody has been assigned yet. The run-in's ticket says that it lasts until the trial has assigned that many subjects, but that would break rule 8, which the ticket doesn't name. With a run-in of 3, stage 2's second newcomer would have even odds if stage 1 had one subject, and biased odds if it had two. So rule 8 is kept. The other choices are to let rule 8 allow for the number of earlier subjects, or to refuse a new stage during the run-in. Please settle this before a real trial begins a stage during its run-in, since its log might not replay under another answer.
+None.
 
 ## Rules that must always hold
 1. Groups with equal scores get equal odds, and a worse score never gets better odds.
@@ -9,23 +9,25 @@
 3. Outside the run-in, the group that best evens out the traits is favored with the probability that I chose. The recorded odds are always the ones that the draw really had.
 4. Tallies always equal a recount of the active subjects. So do each stage's, and those add up to the whole trial's.
 5. Nobody's group, stage or recorded odds ever change, whatever is corrected or amended later, and nobody is assigned twice.
-6. The log only grows. Replaying it gives the same trial, amended or not, and in its run-in or not, which places the next newcomer alike. A decision that the method wouldn't have made is caught, and so is an amendment that would have been refused.
+6. The log only grows. Replaying it gives the same trial, amended or not, and in its run-in or not, which places the next newcomer alike. A decision that the method wouldn't have made is caught, and so is an amendment that would have been refused, except as rule 13 allows.
 7. A call that's refused changes nothing.
 8. A newcomer's odds never depend on anyone assigned in an earlier stage, whatever is corrected or withdrawn later.
 9. Logs that were saved before there were amendments still replay, and a trial that's never amended writes just such a log, unless it has a run-in.
 10. A newcomer in the run-in is as likely to join one open group as another, whatever their traits.
 11. A trial with no run-in decides and logs exactly as it did before there were run-ins, and its saved logs still replay.
+12. No call can cut the run-in short.
+13. Every log that an earlier version replayed still replays, to a trial that places the next newcomer alike. So rule 12 governs new calls only, and a replay doesn't apply it.
 
 ## Other rules
 - A group is open until the caller closes it, and the package has no capacities of its own. A subject is active from being assigned until being withdrawn.
 - Ids and the names of groups, traits and levels are compared exactly, so "Ann" and "ann" are two subjects.
 - A newcomer or a correction has to give a listed level for every trait, and no other trait. To allow for a missing answer, list a level such as "unknown".
 - A design needs at least one trait. A trait with a single level balances the groups' sizes.
-- A run-in is a whole number of subjects, and is 0 if it's left out. It lasts until the trial has assigned that many or begins a new stage, and never comes back. Every assignment counts, even if only one group was open or the subject is later withdrawn.
+- A run-in is a whole number of subjects, and is 0 if it's left out. It lasts until the trial has assigned that many, and never comes back. A stage can't begin during it, but one that a log has there ends it. Every assignment counts, even if only one group was open or the subject is later withdrawn.
 - A decision in the run-in records the usual scores, with one ticket for each open group. Its subject counts in the tallies like any other.
 - An amendment is a whole design that a new trial would accept. It keeps every group, trait and level in its place, adds no trait, and keeps the run-in, even once that's over. It may add groups and levels after the old ones, and change the bias, the weights and the measure. If it adds a group, it has to begin a stage.
 - An amendment governs later calls only. New groups start open, and closed ones stay closed. Its bias is checked against all of the groups, closed ones too.
-- An amendment with several faults is refused for one of them. Something that it drops or moves, or a trait that it adds, comes first, then a changed run-in, then an unsound design, and a missing new stage comes last.
+- An amendment with several faults is refused for one of them. Something that it drops or moves, or a trait that it adds, comes first, then a changed run-in, then an unsound design, then a missing new stage, and a stage during the run-in comes last.
 - Stages count from 1, and only an amendment begins one, even if the last had no subjects. Scores count only the current stage's active subjects.
 - A correction may use any level now in force, and changes the tallies of the subject's own stage. So does a withdrawal.
 - Tallies go by the names now in force, so a group or a level that was added later counts 0 in an earlier stage. A stage that the trial hasn't had has no tally.

@@ -80,7 +80,7 @@ A trial starts in stage 1, and a subject belongs for good to the stage in which 
 - **When you add a group, you have to.** Otherwise it would take most arrivals until it caught up, so it would be easy to guess and have few controls from its own time.
 - **When you reopen a group that has fallen far behind,** for the same reason. Closing and reopening begin no stage, so call `trial.amend(trial.design, begins_stage: true)`.
 - **Not just to add a level, or to change the bias, the weights or the measure.** A new stage never makes up for the imbalance that earlier ones left, so many short stages balance the whole trial less well.
-- **Not during a run-in, if it can wait.** A new stage ends the run-in.
+- **Never during a run-in.** It's refused until the run-in is over.
 
 To drop a group, close it, and then check `is_balancing()`. The bias is never scaled, so 0.5 favors the best of four groups but is a fair coin between two. Amend the bias if that happens.
 
@@ -102,7 +102,7 @@ In the run-in, each open group has one ticket, so the odds are exactly even, and
 
 - **Every assignment counts,** even if only one group was open or the subject later withdraws. A refused call doesn't.
 - **It happens once, and can't be amended.** A revised design has to give the same `run_in`, even after it's over.
-- **A new stage ends it early,** since a stage's odds never depend on earlier stages' subjects, or on how many there were. Adding a group needs a new stage, so to keep the whole run-in, add the group afterward. Other amendments leave it running.
+- **No call can cut it short.** While the next newcomer falls in it, an amendment that begins a stage is refused with `run_in_not_over`, unless it has another fault to report. So a group can only be added afterward. Other amendments leave it running.
 
 The log has the run-in in its design, and a replay checks each decision against it. Earlier versions of this package can't read such a log. With no run-in, the log is just as it was.
 

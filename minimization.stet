@@ -84,6 +84,7 @@ pub type Refusal =
   | already_closed(Text)
   | already_open(Text)
   | bad_amendment(AmendmentError)
+  | run_in_not_over
 
 pub Refusal is Shown {
   fn text(self) -> LogLine {
@@ -97,6 +98,7 @@ pub Refusal is Shown {
       :already_closed(name) => "the group {name} is already closed"
       :already_open(name) => "the group {name} is already open"
       :bad_amendment(error) => "{error}"
+      :run_in_not_over => "a new stage can't begin until the run-in is over"
     }
   }
 }
@@ -219,8 +221,8 @@ pub fn Trial.open_groups(self) -> List<Text> {
   @design.groups.filter(group => not @closed.has(group))
 }
 
-// Whether the next newcomer falls in the run-in. A new stage ends it, or else the odds there would
-// depend on how many were assigned in earlier stages.
+// Whether the next newcomer falls in the run-in. No call begins a stage during it, but an older log
+// may. That ends it, or else the odds there would depend on how many were assigned before.
 fn Trial.is_run_in(self) -> Bool {
   claim result == is_run_in_after(@log.design, @log.entries)
 
@@ -415,14 +417,19 @@ pub fn Trial.reopen(edit self, group: Str) fails Refusal {
 
 // Puts a whole revised design in force for later calls. It may add groups and levels after the old
 // ones, and change the bias, the weights and the measure. A new stage starts level, since scores
-// count only its own subjects, and adding a group needs one.
+// count only its own subjects, and adding a group needs one. It can't begin during the run-in.
 pub fn Trial.amend(edit self, revised: Design, begins_stage: Bool) fails Refusal {
   spec asked = Amendment { design: revised, begins_stage }
+  spec is_too_soon = begins_stage and (old self).is_run_in()
 
-  claim succeeds == asked.may_revise(old @design)
+  claim succeeds == (asked.may_revise(old @design) and not is_too_soon)
   claim if fails { identical(self, old self) }
   claim if fails refusal {
-    refusal is :bad_amendment(error) and error.is_true_of(@design, asked)
+    match refusal {
+      :bad_amendment(error) => error.is_true_of(@design, asked)
+      :run_in_not_over => is_too_soon and asked.may_revise(@design)
+      else => false
+    }
   }
 
   claim if succeeds {
@@ -441,9 +448,16 @@ pub fn Trial.amend(edit self, revised: Design, begins_stage: Bool) fails Refusal
 
   amendment = Amendment { design: revised, begins_stage }
   amendment.check(@design) catch error { fail :bad_amendment(error) }
+  if begins_stage and @is_run_in() { fail :run_in_not_over }
 
-  @design = revised
-  if begins_stage { @roster.begin_stage() }
+  @put_in_force(amendment)
+}
+
+fn Trial.put_in_force(edit self, amendment: Amendment) {
+  proved require amendment.may_revise(@design)
+
+  @design = amendment.design
+  if amendment.begins_stage { @roster.begin_stage() }
   @log.entries.push(:amended(amendment))
 }
 
@@ -478,7 +492,8 @@ pub fn Trial.replay(log: AuditLog) -> Trial fails ReplayError {
   trial
 }
 
-// Makes the call that an entry records. It doesn't look at a decision's scores, odds or group.
+// Makes the change that an entry records. It doesn't look at a decision's scores, odds or group.
+// Logs from earlier versions have to replay, so it lets a stage begin during the run-in.
 fn Trial.redo(edit self, entry: Entry) fails Refusal {
   claim if may_follow(@log.design, old @log.entries, entry) {
     succeeds and @has_logged(old self, entry)
@@ -508,7 +523,10 @@ fn Trial.redo(edit self, entry: Entry) fails Refusal {
     :withdrawn(id) => @withdraw(id)
     :closed(group) => @close(group)
     :reopened(group) => @reopen(group)
-    :amended(amendment) => @amend(amendment.design, amendment.begins_stage)
+    :amended(amendment) => {
+      amendment.check(@design) catch error { fail :bad_amendment(error) }
+      @put_in_force(amendment)
+    }
   }
 }
 

@@ -1,7 +1,7 @@
 // Compares a trial with a slow, plain version of the method, which keeps no tallies, uses floats,
 // and breaks ties by trying each tied group as the favorite.
 import minimization { AuditLog, Bias, Design, Draw, Measure, RunIn, Trait, Trial, Weight }
-import ./samples { person }
+import ./samples { person, with_logged_stage }
 
 // With so few values, random steps often name the same subject, group or level.
 type Id = Int where 0 <= it < 12
@@ -41,6 +41,7 @@ type Step =
   | reopen(Group)
   | amend(Plan, begins_stage: Bool)
   | next_stage
+  | replay_a_stage
   | set_run_in(ShortRunIn)
 
 data Member { id: Id, group: Group, age: Age, site: Site, is_active: Bool, stage: Int }
@@ -169,13 +170,12 @@ fn amend_in_both(edit trial: Trial, edit model: Model, plan: Plan, begins_stage:
     expect trial.amend(design, begins_stage) fails :bad_amendment(:bad_design(:bias_too_low))
   } else if plan.groups > model.plan.groups and not begins_stage {
     expect trial.amend(design, begins_stage) fails :bad_amendment(:needs_new_stage(_))
+  } else if begins_stage and model.run_in_left > 0 {
+    expect trial.amend(design, begins_stage) fails :run_in_not_over
   } else {
     trial.amend(design, begins_stage)
     model.plan = plan
-    if begins_stage {
-      model.stage += 1
-      model.run_in_left = 0
-    }
+    if begins_stage { model.stage += 1 }
   }
 }
 
@@ -211,6 +211,11 @@ fn step_in_both(edit trial: Trial, edit model: Model, step: Step) {
     }
     :amend(plan, begins_stage) => amend_in_both(edit trial, edit model, plan, begins_stage)
     :next_stage => amend_in_both(edit trial, edit model, model.plan, true)
+    :replay_a_stage => {
+      trial = with_logged_stage(trial)
+      model.stage += 1
+      model.run_in_left = 0
+    }
     :set_run_in(run_in) => if run_in == model.run_in {
       amend_in_both(edit trial, edit model, model.plan, false)
     } else {

@@ -1,7 +1,7 @@
 // The owner's cases for a run-in, and how it meets stages.
 import json
 import minimization { AuditLog, Design, Draw, RunIn, Trial }
-import ./samples { north, place, plain_design, told, trial_with }
+import ./samples { north, place, plain_design, told, trial_with, with_logged_stage }
 
 // Checks that the newcomer is in the run-in, where each open group has just one ticket.
 fn place_evenly(edit trial: Trial, id: Str, draw: Draw) -> Text {
@@ -111,11 +111,26 @@ test "a stage has to wait for the end of the run-in" {
   expect place(edit trial, "s5", 0.3) == "scores 8 2 2, odds 10% 45% 45%, to b"
 }
 
-// NOTES.md has this as an open question.
-test "a new stage ends the run-in, so its odds don't depend on how many came before" {
+test "any other fault in an amendment is told before the run-in" {
+  var trial = trial_after_s2()
+  expect stage_verdict(edit trial, ["a"]) == "the group b can be closed, but not dropped"
+  expect stage_verdict(edit trial, ["a", "b", "b"])
+    == "the revised design is unsound: the group b is listed twice"
+  expect trial.amend(
+    Design { ..trial.design, groups: ["a", "b", "c"] },
+    false,
+  ) fails :bad_amendment(:needs_new_stage("c"))
+}
+
+test "a trial that's resumed in its run-in still makes a stage wait" {
+  var resumed = Trial.replay(AuditLog.from_json(trial_after_s2().log.to_json()))
+  expect stage_verdict(edit resumed, ["a", "b"]) == has_to_wait
+}
+
+test "a logged stage ends the run-in, so its odds don't depend on how many came before" {
   var trial = trial_with(run_in: 3)
   for number in 0..each(0..5) { _ = trial.assign("earlier {number}", north(), 0.1) }
-  trial.amend(trial.design, begins_stage: true)
+  trial = with_logged_stage(trial)
   expect trial.is_balancing()
   expect place(edit trial, "s1", 0.1) == "scores 1 1, odds 50% 50%, to a"
   expect place(edit trial, "s2", 0.3) == "scores 4 0, odds 20% 80%, to b"

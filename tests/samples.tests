@@ -1,5 +1,7 @@
 // A small trial for the other tests to start from.
-import minimization { Decision, Design, Draw, RunIn, Trait, Traits, Trial }
+import minimization {
+  Amendment, AuditLog, Decision, Design, Draw, Entry, RunIn, Trait, Traits, Trial,
+}
 
 pub fn sample_design() -> Design {
   Design {
@@ -61,6 +63,16 @@ pub fn north() -> Traits { Map.of_pairs([("site", "north")]) }
 
 pub fn place(edit trial: Trial, id: Str, draw: Draw) -> Text {
   told(trial.assign(id, north(), draw))
+}
+
+// The trial, as it resumes from a log with one more entry.
+pub fn with_entry(trial: Trial, entry: Entry) -> Trial {
+  Trial.replay(AuditLog { ..trial.log, entries: trial.log.entries + [entry] })
+}
+
+// Earlier versions could log this even in the run-in.
+pub fn with_logged_stage(trial: Trial) -> Trial {
+  with_entry(trial, :amended(Amendment { design: trial.design, begins_stage: true }))
 }
 
 // A decision in the words of the owner's cases.
