@@ -8,6 +8,7 @@
 
 pub module
 
+import unicode
 import ./core/amendment as amendments
 import ./core/audit
 import ./core/coin
@@ -163,6 +164,11 @@ pub type Trial {
       and every id, subject in old @roster.subjects {
         @group_of(id) == subject.group and @stage_of(id) == subject.stage
       }
+  }
+
+  // No call brings anyone in under an empty or padded id. Only an older log can have one.
+  claim every pub method {
+    every id, _ in @roster.subjects { (old self).subjects().has(id) or is_fit_id(id) }
   }
 
   // No call cuts the run-in short. It only ends when the trial has all of the run-in's subjects.
@@ -565,6 +571,9 @@ spec fn Refusal.is_true_of(self, original: Design, earlier: [Entry], entry: Entr
     else => false
   }
 }
+
+// Whether a newcomer may have this id.
+spec fn is_fit_id(id: Str) -> Bool { not id.is_empty() and unicode.trim(id) == id }
 
 spec fn is_first_wrong_entry(log: AuditLog, at: Size) -> Bool {
   at < log.entries.size

@@ -7,6 +7,7 @@ fn verdict(edit trial: Trial, id: Str) -> Text {
   "accepted"
 }
 
+const is_empty = "an id can't be empty"
 const is_padded = "begins or ends with white space"
 
 test "a stray space doesn't give a withdrawn subject another draw" {
@@ -21,7 +22,7 @@ test "an empty or padded id is refused, and other ids are compared exactly" {
   expect place(edit trial, "s1", 0.1) == "scores 1 1, odds 50% 50%, to a"
 
   before = copy trial.log
-  expect verdict(edit trial, "") == "an id can't be empty"
+  expect verdict(edit trial, "") == is_empty
   for id in [" ", "s1 ", " s2", "s2\t", "s2\n", "s2\u{a0}"] {
     expect verdict(edit trial, id).ends_with(is_padded)
   }
@@ -29,4 +30,32 @@ test "an empty or padded id is refused, and other ids are compared exactly" {
   expect trial.log == before
   expect place(edit trial, "s 2", 0.3) == "scores 4 0, odds 20% 80%, to b"
   expect place(edit trial, "S1", 0.6) == "scores 1 1, odds 50% 50%, to b"
+}
+
+// These have the property White_Space in Unicode's PropList.txt.
+fn is_white_space(char: Char) -> Bool {
+  Int(char) is 0x9..=0xd | 0x20 | 0x85 | 0xa0 | 0x1680 | 0x2000..=0x200a | 0x2028 | 0x2029 | 0x202f
+    | 0x205f | 0x3000
+}
+
+fn expect_right_verdict(id: Str) {
+  var trial = Trial.new(plain_design())
+  told = verdict(edit trial, id)
+  chars = id.char_list()
+  if chars.is_empty() {
+    expect told == is_empty and trial.log.entries.is_empty()
+  } else if is_white_space(chars[0]) or is_white_space(chars[chars.size - 1]) {
+    expect told.ends_with(is_padded) and trial.log.entries.is_empty()
+  } else {
+    expect told == "accepted" and trial.subjects().keys() == [Text(id)]
+  }
+}
+
+test "any id is kept as it is, unless it's empty or padded" (id: Text) { expect_right_verdict(id) }
+
+test "of the characters up to U+FFFF, just white space is refused, and only at an end" {
+  for code in 0..=0xffff {
+    char = Char.of(u32(code)) else continue
+    for id in ["{char}s", "s{char}", "s{char}1"] { expect_right_verdict(id) }
+  }
 }
