@@ -14,13 +14,14 @@ None.
 8. A newcomer's odds never depend on anyone assigned in an earlier stage, whatever is corrected or withdrawn later.
 9. Logs that were saved before there were amendments still replay, and a trial that's never amended writes just such a log, unless it has a run-in.
 10. A newcomer in the run-in is as likely to join one open group as another, whatever their traits.
-11. A trial with no run-in decides and logs exactly as it did before there were run-ins, and its saved logs still replay.
-12. No call can cut the run-in short.
+11. A trial with no run-in decides and logs each call that it accepts exactly as it did before there were run-ins, and its saved logs still replay.
+12. No call can cut the run-in short, or assign anyone under an empty or padded id.
 13. Every log that an earlier version replayed still replays, to a trial that places the next newcomer alike. So rule 12 governs new calls only, and a replay doesn't apply it.
 
 ## Other rules
 - A group is open until the caller closes it, and the package has no capacities of its own. A subject is active from being assigned until being withdrawn.
 - Ids and the names of groups, traits and levels are compared exactly, so "Ann" and "ann" are two subjects.
+- An empty or padded id is reported before anything else that's wrong with a newcomer, even if an older log has already assigned it.
 - A newcomer or a correction has to give a listed level for every trait, and no other trait. To allow for a missing answer, list a level such as "unknown".
 - A design needs at least one trait. A trait with a single level balances the groups' sizes.
 - A run-in is a whole number of subjects, and is 0 if it's left out. It lasts until the trial has assigned that many, and never comes back. A stage can't begin during it, but one that a log has there ends it. Every assignment counts, even if only one group was open or the subject is later withdrawn.

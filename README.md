@@ -51,6 +51,8 @@ demo/main.stet is a longer example, with a correction, a withdrawal and an audit
 | `log` | The original design and every change so far. It has `to_json()`, and `AuditLog.from_json` reads that. |
 | `Trial.replay(log)` | Rebuilds a trial, or fails at the first entry that it wouldn't have written. |
 
+An id can't be empty or *padded*, which means that it begins or ends with white space as Unicode defines it, such as a tab, a line feed or a no-break space. `assign` refuses those with `empty_id` or `padded_id`, and never trims or changes an id. Otherwise ids are compared exactly, so **other look-alikes count as different people,** and each gets a draw. That includes a different case, another way of writing an accent, and a character that can't be seen but isn't white space, such as a zero-width space. Use ids that a program issues, or put them in one form before you pass them in.
+
 A draw is an exact decimal, at least 0 and below 1, with 15 places. Write `Draw.units(Random.below(draw_count))` for a fresh one, `draw_from_text(text)` for one from a prepared list, or `draw_from_float(number)` for another generator's. The last two return none if the number is out of range, and so does text that needs more than 15 places. A list with only two places gives chances in whole percents, so a group with a smaller one may never be drawn.
 
 The package has no randomness or storage of its own, so three things are up to you:
@@ -105,6 +107,12 @@ In the run-in, each open group has one ticket, so the odds are exactly even, and
 - **No call can cut it short.** While the next newcomer falls in it, an amendment that begins a stage is refused with `run_in_not_over`, unless it has another fault to report. So a group can only be added afterward. Other amendments leave it running.
 
 The log has the run-in in its design, and a replay checks each decision against it. Earlier versions of this package can't read such a log. With no run-in, the log is just as it was.
+
+## Logs from earlier versions
+A saved log is a record of what happened, so every log that replayed before still does. Earlier versions accepted a new stage during the run-in, and an empty or padded id. Those are refused in new calls only, and a replay doesn't refuse them in any log.
+
+- A logged stage that began during a run-in still ends it.
+- A subject who's logged with an empty or padded id can still be read, corrected and withdrawn, under that exact id. If that's `"s1 "`, then `"s1"` is somebody else.
 
 ## How a newcomer is placed
 This is Pocock and Simon's method, for groups of equal size.

@@ -86,6 +86,8 @@ pub type Refusal =
   | already_open(Text)
   | bad_amendment(AmendmentError)
   | run_in_not_over
+  | empty_id
+  | padded_id(Text)
 
 pub Refusal is Shown {
   fn text(self) -> LogLine {
@@ -100,6 +102,8 @@ pub Refusal is Shown {
       :already_open(name) => "the group {name} is already open"
       :bad_amendment(error) => "{error}"
       :run_in_not_over => "a new stage can't begin until the run-in is over"
+      :empty_id => "an id can't be empty"
+      :padded_id(id) => "the id {id} begins or ends with white space"
     }
   }
 }
@@ -283,12 +287,15 @@ pub fn Trial.stage_tally(self, stage: Int, group: Str, trait_name: Str, level: S
 // should be uniformly random, and unknown to whoever decides who arrives next.
 pub fn Trial.assign(edit self, id: Str, traits: Traits, draw: Draw) -> Decision fails Refusal {
   claim succeeds
-    == (not (old self).subjects().has(id)
+    == (is_fit_id(id)
+      and not (old self).subjects().has(id)
       and @design.describes(traits)
       and not (old self).open_groups().is_empty())
   claim if fails { identical(self, old self) }
   claim if fails refusal {
     match refusal {
+      :empty_id => id.is_empty()
+      :padded_id(name) => name == id and unicode.trim(id) != id
       :already_assigned(name) => name == id and @subjects().has(id)
       :bad_traits(error) => error.is_true_of(@design, traits)
       :no_open_group => @open_groups().is_empty()
@@ -323,6 +330,15 @@ pub fn Trial.assign(edit self, id: Str, traits: Traits, draw: Draw) -> Decision 
       and @has_changed_only(old self, id, Subject { group: result.group, traits, stage: @stage() })
   }
 
+  // Ids are compared exactly, so a stray space would give someone a second draw.
+  if id.is_empty() { fail :empty_id }
+  if unicode.trim(id) != id { fail :padded_id(id) }
+
+  @enroll(id, traits, draw)
+}
+
+// Places a newcomer, however their id is spelled.
+fn Trial.enroll(edit self, id: Str, traits: Traits, draw: Draw) -> Decision fails Refusal {
   if @roster.subjects.has(id) { fail :already_assigned(id) }
   @design.check_traits(traits) catch error { fail :bad_traits(error) }
   open = @open_groups()
@@ -499,7 +515,7 @@ pub fn Trial.replay(log: AuditLog) -> Trial fails ReplayError {
 }
 
 // Makes the change that an entry records. It doesn't look at a decision's scores, odds or group.
-// Logs from earlier versions have to replay, so it lets a stage begin during the run-in.
+// Older logs have to replay, so it allows an empty or padded id, and a stage during the run-in.
 fn Trial.redo(edit self, entry: Entry) fails Refusal {
   claim if may_follow(@log.design, old @log.entries, entry) {
     succeeds and @has_logged(old self, entry)
@@ -510,7 +526,7 @@ fn Trial.redo(edit self, entry: Entry) fails Refusal {
   match entry {
     :assigned(made) => {
       spec earlier = @log.entries
-      again = @assign(made.subject, made.traits, made.draw)
+      again = @enroll(made.subject, made.traits, made.draw)
       prove if may_follow(@log.design, earlier, entry) { identical(again, made) } by {
         open = open_after(@log.design, earlier)
         is_run_in = is_run_in_after(@log.design, earlier)

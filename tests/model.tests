@@ -35,6 +35,7 @@ fn Plan.has_site(self, site: Site) -> Bool { Int(site) < @sites }
 
 type Step =
   | assign(Id, Age, Site, Draw)
+  | assign_padded(Id, Age, Site)
   | correct(Id, Age, Site)
   | withdraw(Id)
   | close(Group)
@@ -182,6 +183,11 @@ fn amend_in_both(edit trial: Trial, edit model: Model, plan: Plan, begins_stage:
 fn step_in_both(edit trial: Trial, edit model: Model, step: Step) {
   match step {
     :assign(id, age, site, draw) => assign_in_both(edit trial, edit model, id, age, site, draw)
+    :assign_padded(id, age, site) => {
+      traits = person(age.name, site.name)
+      expect trial.assign("{id} ", traits, 0) fails :padded_id(_)
+      expect trial.assign("", traits, 0) fails :empty_id
+    }
     :correct(id, age, site) => correct_in_both(edit trial, edit model, id, age, site)
     :withdraw(id) => if edit model.members.first_where(
       member => member.id == id and member.is_active

@@ -1,6 +1,6 @@
 // A saved log is a record of what happened, so it stays usable even if it has slips in it.
 import minimization { AuditLog, Trial }
-import ./samples { place }
+import ./samples { north, place }
 
 // An earlier version wrote this. It begins a stage in a run-in of 20, and then assigns "s1 " to a
 // and the empty id to b.
@@ -18,6 +18,12 @@ test "its stage ended the run-in, so the coin balances and another stage can beg
   expect place(edit trial, "s3", 0.3) == "scores 6 6 0, odds 10% 10% 80%, to c"
   trial.amend(trial.design, begins_stage: true)
   expect trial.stage() == 3
+}
+
+test "its ids are still refused for a newcomer" {
+  var trial = resumed()
+  expect trial.assign("s1 ", north(), 0.3) fails :padded_id("s1 ")
+  expect trial.assign("", north(), 0.3) fails :empty_id
 }
 
 test "its subjects can be read, corrected and withdrawn, under their exact ids" {

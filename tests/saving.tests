@@ -1,6 +1,6 @@
 import json
 import minimization { AuditLog, Design, RunIn, Trial }
-import ./samples { busy_trial, person, revised_design, sample_design }
+import ./samples { busy_trial, person, revised_design, sample_design, trial_with_ann }
 
 // Its scores and odds were worked out by hand. Logs like it have to replay in every later version.
 const saved: Str = embed "busy_trial.json"
@@ -33,8 +33,10 @@ test "a weight that's left out is 1" {
 }
 
 test "a subject's id survives saving, whatever characters it has" (id: Text) {
-  var trial = Trial.new(sample_design())
-  _ = trial.assign(id, person("old", "north"), 0)
+  // The id comes in by a log, which may have an empty or padded one.
+  var log = copy trial_with_ann().log
+  if edit log.entries[0] is :assigned(made) { made.subject = id }
+  var trial = Trial.replay(log)
   trial.withdraw(id)
   expect Trial.replay(AuditLog.from_json(trial.log.to_json())).subjects() == trial.subjects()
 }
