@@ -41,6 +41,7 @@ demo/main.stet is a longer example, with a correction, a withdrawal and an audit
 | `assign(id, traits, draw)` | Places a newcomer. It returns their `group`, and each open group's score and `odds`. |
 | `correct(id, traits)` | Replaces a subject's traits. They stay in their group. |
 | `withdraw(id)` | Takes a subject out of the tallies. Their assignment stays on record. |
+| `reinstate(id)` | Undoes a withdrawal. |
 | `close(group)`, `reopen(group)` | Stops or resumes placing newcomers in a group. |
 | `amend(design, begins_stage)` | Puts a revised design in force for later calls. |
 | `design`, `stage()`, `open_groups()`, `is_open(group)` | Read what's in force now. |
@@ -60,6 +61,11 @@ The package has no randomness or storage of its own, so three things are up to y
 - **Save the log before you tell anyone their group,** and assign from only one copy of the trial.
 - **Keep the log where it can't be rewritten.** A replay shows that a log is consistent. It can't notice missing entries at the end, or an edit that leaves every decision valid, such as a new draw with the group to match, or two subjects' ids swapped.
 
+## Undoing a withdrawal
+`trial.reinstate(id)` makes a withdrawn subject active again, in their own group and stage and with their latest traits, even if that group is closed. It takes no draw, and doesn't count toward the run-in. It's refused for an unknown id or an active subject, and the subject can be withdrawn again.
+
+It adds an entry to the log, where the withdrawal stays, and so do the odds of any decisions made in between. Earlier versions of this package can't read a log that has a reinstatement. With none, the log is just as it was.
+
 ## Amending a running trial
 Give `amend` the whole revised design, and say whether it begins a new stage. To go on with the trial above:
 
@@ -76,7 +82,7 @@ trial.amend(revised, begins_stage: true)
 
 An amendment may add groups, add levels to a trait, and change the bias, the weights and the measure. It has to be a design that a new trial would accept, and to keep every group, trait and level in its order, with new ones after the old. It can't add a trait or change the run-in. Anything else is refused with `bad_amendment`, which says what's at fault. New groups start open, and closed ones stay closed.
 
-A trial starts in stage 1, and a subject belongs for good to the stage in which they were assigned. Scores count only the current stage's active subjects. Earlier ones can still be corrected, to any level now in force, or withdrawn. That changes their own stage's tallies and the whole trial's, but no newcomer's odds.
+A trial starts in stage 1, and a subject belongs for good to the stage in which they were assigned. Scores count only the current stage's active subjects. Earlier ones can still be corrected, to any level now in force, withdrawn or reinstated. That changes their own stage's tallies and the whole trial's, but no newcomer's odds.
 
 **When to begin a stage**
 - **When you add a group, you have to.** Otherwise it would take most arrivals until it caught up, so it would be easy to guess and have few controls from its own time.
@@ -112,7 +118,7 @@ The log has the run-in in its design, and a replay checks each decision against 
 A saved log is a record of what happened, so every log that replayed before still does. Earlier versions accepted a new stage during the run-in, and an empty or padded id. Those are refused in new calls only, and a replay doesn't refuse them in any log.
 
 - A logged stage that began during a run-in still ends it.
-- A subject who's logged with an empty or padded id can still be read, corrected and withdrawn, under that exact id. If that's `"s1 "`, then `"s1"` is somebody else.
+- A subject who's logged with an empty or padded id can still be read, corrected, withdrawn and reinstated, under that exact id. If that's `"s1 "`, then `"s1"` is somebody else.
 
 ## How a newcomer is placed
 This is Pocock and Simon's method, for groups of equal size.

@@ -88,6 +88,7 @@ pub type Refusal =
   | run_in_not_over
   | empty_id
   | padded_id(Text)
+  | already_active(Text)
 
 pub Refusal is Shown {
   fn text(self) -> LogLine {
@@ -104,6 +105,7 @@ pub Refusal is Shown {
       :run_in_not_over => "a new stage can't begin until the run-in is over"
       :empty_id => "an id can't be empty"
       :padded_id(id) => "the id {id} begins or ends with white space"
+      :already_active(id) => "the subject {id} is already active"
     }
   }
 }
@@ -396,6 +398,27 @@ pub fn Trial.withdraw(edit self, id: Str) fails Refusal {
   @log.entries.push(:withdrawn(id))
 }
 
+// Undoes a withdrawal, which stays in the log. The subject counts again in their own group and
+// stage, by their latest traits, even if that group is closed.
+pub fn Trial.reinstate(edit self, id: Str) fails Refusal {
+  claim succeeds == ((old self).subjects().get(id) is some(subject) and not subject.is_active)
+  claim if fails { identical(self, old self) }
+  claim if fails refusal {
+    refusal == if @subjects().has(id) { :already_active(id) } else { :unknown_subject(id) }
+  }
+
+  claim if succeeds {
+    @has_logged(old self, :reinstated(id))
+      and @has_changed_only(old self, id, Subject { ..(old self).subjects()[id], is_active: true })
+  }
+
+  subject = @roster.subjects.get(id) else fail :unknown_subject(id)
+  if subject.is_active { fail :already_active(id) }
+
+  @roster.put(id, Subject { ..subject, is_active: true })
+  @log.entries.push(:reinstated(id))
+}
+
 // Stops placing newcomers in a group, as when it's full. Its members stay in it and in its tallies,
 // but scores only compare the groups that are open.
 pub fn Trial.close(edit self, group: Str) fails Refusal {
@@ -543,6 +566,7 @@ fn Trial.redo(edit self, entry: Entry) fails Refusal {
     }
     :corrected(correction) => @correct(correction.subject, correction.traits)
     :withdrawn(id) => @withdraw(id)
+    :reinstated(id) => @reinstate(id)
     :closed(group) => @close(group)
     :reopened(group) => @reopen(group)
     :amended(amendment) => {
@@ -575,9 +599,12 @@ spec fn Refusal.is_true_of(self, original: Design, earlier: [Entry], entry: Entr
     (:assigned(_), :no_open_group) => open_after(original, earlier).is_empty()
     (:corrected(change), :unknown_subject(id)) => id == change.subject and not subjects.has(id)
     (:corrected(change), :bad_traits(error)) => error.is_true_of(design, change.traits)
-    (:withdrawn(named), :unknown_subject(id)) => id == named and not subjects.has(id)
+    (:withdrawn(named) | :reinstated(named), :unknown_subject(id)) =>
+      id == named and not subjects.has(id)
     (:withdrawn(named), :already_withdrawn(id)) =>
       id == named and subjects.get(id) is some(subject) and not subject.is_active
+    (:reinstated(named), :already_active(id)) =>
+      id == named and subjects.get(id) is some(subject) and subject.is_active
     (:closed(named) | :reopened(named), :unknown_group(group)) =>
       group == named and not design.groups.has(group)
     (:closed(named), :already_closed(group)) => group == named and is_closed_after(earlier, group)

@@ -14,6 +14,7 @@ pub type Entry =
   | closed(group: Text)
   | reopened(group: Text)
   | amended(Amendment)
+  | reinstated(subject: Text)
 
 // The design is the one that the trial started with. Each later one is in an entry.
 pub data AuditLog { design: Design, entries: List<Entry> }

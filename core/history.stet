@@ -44,6 +44,10 @@ pub spec fn subjects_after(entries: [Entry]) -> SpecMap<Text, Subject> {
       subject = before.get(id) else return before
       before.with_entry(id, Subject { ..subject, is_active: false })
     }
+    :reinstated(id) => {
+      subject = before.get(id) else return before
+      before.with_entry(id, Subject { ..subject, is_active: true })
+    }
     :closed(_) | :reopened(_) | :amended(_) => before
   }
 }
@@ -74,6 +78,7 @@ pub spec fn may_follow(original: Design, earlier: [Entry], entry: Entry) -> Bool
     :corrected(correction) =>
       subjects.has(correction.subject) and design.describes(correction.traits)
     :withdrawn(id) => subjects.get(id) is some(subject) and subject.is_active
+    :reinstated(id) => subjects.get(id) is some(subject) and not subject.is_active
     :closed(group) => design.groups.has(group) and not is_closed_after(earlier, group)
     :reopened(group) => design.groups.has(group) and is_closed_after(earlier, group)
     :amended(amendment) => amendment.may_revise(design)

@@ -21,6 +21,7 @@ test refusal_message {
   :already_assigned("ann")                    => "the subject ann has already been assigned"
   :unknown_subject("ann")                     => "no subject ann has been assigned"
   :already_withdrawn("ann")                   => "the subject ann has already been withdrawn"
+  :already_active("ann")                      => "the subject ann is already active"
   :bad_traits(:missing_trait("age"))          => "no level was given for the trait age"
   :bad_traits(:unknown_trait("Age"))          => "the design has no trait Age"
   :bad_traits(:unknown_level("age", "north")) => "the trait age has no level north"

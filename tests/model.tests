@@ -38,6 +38,7 @@ type Step =
   | assign_padded(Id, Age, Site)
   | correct(Id, Age, Site)
   | withdraw(Id)
+  | reinstate(Id)
   | close(Group)
   | reopen(Group)
   | amend(Plan, begins_stage: Bool)
@@ -198,6 +199,16 @@ fn step_in_both(edit trial: Trial, edit model: Model, step: Step) {
       expect trial.withdraw("{id}") fails :already_withdrawn(_)
     } else {
       expect trial.withdraw("{id}") fails :unknown_subject(_)
+    }
+    :reinstate(id) => if edit model.members.first_where(
+      member => member.id == id and not member.is_active
+    ) is some(member) {
+      trial.reinstate("{id}")
+      member.is_active = true
+    } else if model.members.any(member => member.id == id) {
+      expect trial.reinstate("{id}") fails :already_active(_)
+    } else {
+      expect trial.reinstate("{id}") fails :unknown_subject(_)
     }
     :close(group) => if not model.plan.has_group(group) {
       expect trial.close(group.name) fails :unknown_group(_)

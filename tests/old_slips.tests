@@ -26,7 +26,7 @@ test "its ids are still refused for a newcomer" {
   expect trial.assign("", north(), 0.3) fails :empty_id
 }
 
-test "its subjects can be read, corrected and withdrawn, under their exact ids" {
+test "its subjects can be read, corrected, withdrawn and reinstated, under their exact ids" {
   var trial = resumed()
   (id, group) = each(("s1 ", "a"), ("", "b"))
   expect trial.group_of(id) == group and trial.stage_of(id) == 2 and trial.group_of("s1") is none
@@ -35,6 +35,8 @@ test "its subjects can be read, corrected and withdrawn, under their exact ids" 
   expect trial.tally(group, "site", "south") == 1
   trial.withdraw(id)
   expect trial.tally(group, "site", "south") == 0
+  trial.reinstate(id)
+  expect trial.tally(group, "site", "south") == 1
 
   expect Trial.replay(AuditLog.from_json(trial.log.to_json())).subjects() == trial.subjects()
 }

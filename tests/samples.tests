@@ -23,7 +23,8 @@ pub fn trial_with_ann() -> Trial {
   trial
 }
 
-// Its log has every kind of entry but an amendment. Bo is assigned in entry 1, and Cy in entry 5.
+// Its log has every kind of entry but an amendment or a reinstatement. Bo is assigned in entry 1,
+// and Cy in entry 5.
 pub fn busy_trial() -> Trial {
   var trial = trial_with_ann()
   _ = trial.assign("bo", person("young", "north"), 0.25)
