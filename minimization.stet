@@ -546,6 +546,17 @@ fn Trial.redo(edit self, entry: Entry) fails Refusal {
 
   claim if fails refusal { refusal.is_true_of(@log.design, old @log.entries, entry) }
 
+  // It logs the same entry, except that a decision has the odds and the group that it should.
+  claim if succeeds {
+    if entry is :assigned(made) {
+      @log.entries.last() is some(:assigned(again))
+        and @has_logged(old self, :assigned(again))
+        and identical(again, Decision { ..made, odds: again.odds, group: again.group })
+    } else {
+      @has_logged(old self, entry)
+    }
+  }
+
   match entry {
     :assigned(made) => {
       spec earlier = @log.entries

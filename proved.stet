@@ -174,7 +174,8 @@ pub fn earlier_stages_never_matter(
   first == second
 }
 
-// So correcting or withdrawing someone from an earlier stage never changes the next decision.
+// So correcting, withdrawing or reinstating someone from an earlier stage never changes the next
+// decision.
 pub fn changing_an_earlier_subject_never_matters(
   trial: Trial,
   earlier: Str,
@@ -189,8 +190,10 @@ pub fn changing_an_earlier_subject_never_matters(
   var changed = copy trial, untouched = copy trial
   if corrected is some(levels) {
     changed.correct(earlier, levels) catch _ { return true }
-  } else {
+  } else if trial.subjects().get(earlier)?.is_active == true {
     changed.withdraw(earlier) catch _ { return true }
+  } else {
+    changed.reinstate(earlier) catch _ { return true }
   }
 
   spec before = SpecMap.of(trial.subjects())
@@ -198,6 +201,24 @@ pub fn changing_an_earlier_subject_never_matters(
   prove identical(SpecMap.of(changed.subjects()), before.with_entry(earlier, now))
   proof other_stages_are_left_alone(before, earlier, now, trial.stage())
   earlier_stages_never_matter(edit changed, edit untouched, id, traits, draw)
+}
+
+// A withdrawal made by mistake does no lasting harm. It can always be undone straight away, and the
+// next newcomer is then placed just as if it had never happened, even in the run-in.
+pub fn reinstating_undoes_a_withdrawal(
+  trial: Trial,
+  mistaken: Str,
+  id: Str,
+  traits: Traits,
+  draw: Draw,
+) -> Bool {
+  claim result
+
+  var undone = copy trial, untouched = copy trial
+  undone.withdraw(mistaken) catch _ { return true }
+  undone.reinstate(mistaken) catch _ { return false }
+  prove identical(SpecMap.of(undone.subjects()), SpecMap.of(trial.subjects()))
+  earlier_stages_never_matter(edit undone, edit untouched, id, traits, draw)
 }
 
 // No group has any catching up to do in a new stage, whether it's new or has fallen behind.
