@@ -80,6 +80,8 @@ revised.groups.push("book")
 trial.amend(revised, begins_stage: true)
 ```
 
+**An amendment is a whole design, and whatever it leaves out takes its default,** not its current value. If you write the design out again without its weights or its measure, the trial goes to weights of 1 and `:variance`, with no warning. To avoid that, start from `copy trial.design`, as above, and change only what you mean to. Don't start from `trial.log.design`, which is the original, and would undo earlier changes to the bias, the weights or the measure. If they've been reset, amend the trial again to put them back. Decisions made in between stand.
+
 An amendment may add groups, add levels to a trait, and change the bias, the weights and the measure. It has to be a design that a new trial would accept, and to keep every group, trait and level in its order, with new ones after the old. It can't add a trait or change the run-in. Anything else is refused with `bad_amendment`, which says what's at fault. New groups start open, and closed ones stay closed.
 
 A trial starts in stage 1, and a subject belongs for good to the stage in which they were assigned. Scores count only the current stage's active subjects. Earlier ones can still be corrected, to any level now in force, withdrawn or reinstated. That changes their own stage's tallies and the whole trial's, but no newcomer's odds.

@@ -463,6 +463,9 @@ pub fn Trial.reopen(edit self, group: Str) fails Refusal {
 // Puts a whole revised design in force for later calls. It may add groups and levels after the old
 // ones, and change the bias, the weights and the measure. A new stage starts level, since scores
 // count only its own subjects, and adding a group needs one. It can't begin during the run-in.
+//
+// A weight or a measure that the design leaves out takes its default, so start from a copy of
+// `trial.design`.
 pub fn Trial.amend(edit self, revised: Design, begins_stage: Bool) fails Refusal {
   spec asked = Amendment { design: revised, begins_stage }
   spec is_too_soon = begins_stage and (old self).is_run_in()

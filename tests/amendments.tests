@@ -120,6 +120,20 @@ test "new weights and a new measure apply to the tallies so far" {
   expect told(trial.assign("s3", s3, 0.7)) == "scores 2 6, odds 80% 20%, to a"
 }
 
+test "what a revised design leaves out takes its default, and a copy of the design keeps it" {
+  var design = Design { ..design_of(["a", "b"]), measure: :range }
+  design.traits[0].weight = 5
+  var rewritten = Trial.new(design), copied = Trial.new(design)
+
+  rewritten.amend(design_of(["a", "b"], with_east), begins_stage: false)
+  expect rewritten.design.traits[0].weight == 1 and rewritten.design.measure == :variance
+
+  var revised = copy copied.design
+  revised.traits[0].levels.push("east")
+  copied.amend(revised, begins_stage: false)
+  expect copied.design.traits[0].weight == 5 and copied.design.measure == :range
+}
+
 test "a group that comes back doesn't have to catch up, if a new stage begins" {
   var trial = Trial.new(design_of(["a", "b"]))
   trial.close("b")
