@@ -11,6 +11,7 @@ fn run_trial(
   subjects: Size,
   stages: Size = 1,
   run_in: RunIn = 0,
+  reinstates: Bool = false,
 ) {
   design = Design {
     groups: names("group", groups),
@@ -26,6 +27,11 @@ fn run_trial(
     if at * stages >= trial.stage() * subjects { trial.amend(design, begins_stage: true) }
     drawn = Map.of(design.traits, each => (each.name, each.levels[rng.below(levels)]))
     _ = trial.assign(id, drawn, Draw.units(rng.below(draw_count)))
+    if reinstates {
+      mistaken = "subject {rng.below(at + 1)}"
+      trial.withdraw(mistaken)
+      trial.reinstate(mistaken)
+    }
   }
 
   assigned = Clock.monotonic()
@@ -36,6 +42,10 @@ fn run_trial(
   Console.print(
     "{groups} groups, {traits} traits of {levels} levels, {subjects} subjects, {stages.with_noun("stage", "stages")}, a run-in of {run_in}:"
   )
+  if reinstates {
+    Console.print("  with a withdrawal and a reinstatement after each arrival,")
+  }
+
   Console.print(
     "  assigned in {assigned - started}, saved and replayed in {Clock.monotonic() - assigned}"
   )
@@ -50,4 +60,5 @@ fn main() {
   run_trial(groups: 2, traits: 200, levels: 200, subjects: 500, stages: 10)
   run_trial(groups: 3, traits: 5, levels: 4, subjects: 50_000, run_in: 25_000)
   run_trial(groups: 30_000, traits: 2, levels: 2, subjects: 10, run_in: Int.max_value())
+  run_trial(groups: 3, traits: 5, levels: 4, subjects: 50_000, stages: 10_000, reinstates: true)
 }
