@@ -501,7 +501,7 @@ pub fn Trial.amend(edit self, revised: Design, begins_stage: Bool) fails Refusal
   @put_in_force(amendment)
 }
 
-fn Trial.put_in_force(edit self, amendment: Amendment) {
+fn Trial.put_in_force(edit self, take amendment: Amendment) {
   proved require amendment.may_revise(@design)
 
   @design = amendment.design
