@@ -50,7 +50,7 @@ demo/main.stet is a longer example, with a correction, a withdrawal and an audit
 | `stage_tally(stage, group, trait_name, level)` | Counts one stage's. It's also none for a stage that the trial hasn't had. |
 | `is_balancing()` | Whether any run-in is over, two or more groups are open, and the bias is above an even share among them. |
 | `log` | The original design and every change so far. It has `to_json()`, and `AuditLog.from_json` reads that. |
-| `Trial.replay(log)` | Rebuilds a trial, or fails at the first entry that it wouldn't have written. |
+| `Trial.replay(log)` | Rebuilds a trial, or fails at the first entry that no version of this package would have written. |
 
 An id can't be empty or *padded*, which means that it begins or ends with white space as Unicode defines it, such as a tab, a line feed or a no-break space. `assign` refuses those with `empty_id` or `padded_id`, and never trims or changes an id. Otherwise ids are compared exactly, so **other look-alikes count as different people,** and each gets a draw. That includes a different case, another way of writing an accent, and a character that can't be seen but isn't white space, such as a zero-width space. Use ids that a program issues, or put them in one form before you pass them in.
 
@@ -136,16 +136,16 @@ An *even share* is 1 divided by the number of groups: all of them for a design, 
 
 **Designs**
 - `Trial.new` accepts a design exactly when it has from 2 to 30,000 groups, a bias of at least an even share, and at least one trait, each with at least one level, and it lists no group, trait or level of a trait twice.
-- `amend` accepts a design exactly when `Trial.new` would, it keeps every group, trait and level in its place, it adds no trait, it keeps the run-in, and it begins a stage if it adds a group.
-- When either refuses, its error names a fault that's really there.
+- `amend` accepts a design exactly when `Trial.new` would, it keeps every group, trait and level in its place, it adds no trait, it keeps the run-in, it begins a stage if it adds a group, and it begins none during the run-in.
+- When either refuses, its error names a fault that's really there. `run_in_not_over` is only given for an amendment that has no other fault.
 
 **Decisions**
 - The recorded scores and odds are exactly those of steps 1 and 2 above, for the design in force and a recount of the current stage's active subjects. But if so many groups are closed that the bias is below an even share, the odds are even.
 - Groups with equal scores get equal odds, and a worse score never gets better odds.
 - `is_balancing` is true exactly when the next newcomer isn't in the run-in, two or more groups are open, and the bias is above an even share. Then a best group is likelier than a worse one, and the best groups together have at least the bias. Otherwise the odds are even.
-- The run-in lasts until `run_in` subjects have been assigned or a new stage begins, whichever comes first, and never comes back. In it, each open group has one ticket, and a draw gives the same group whatever the newcomer's traits.
+- No call ends the run-in before `run_in` subjects have been assigned. It ends then, or at a stage that a replayed log begins sooner, and never comes back. In it, each open group has one ticket, and a draw gives the same group whatever the newcomer's traits.
 - If in the current stage one open group has no more active subjects than another at each of the newcomer's levels, its odds are at least as good.
-- Earlier stages never affect a newcomer's odds. If two trials have the same design, open groups, stage number and subjects in that stage, and both accept a newcomer, then the same draw gives the same decision. Correcting or withdrawing someone from an earlier stage doesn't change the next decision.
+- Earlier stages never affect a newcomer's odds. If two trials have the same design, open groups, stage number and subjects in that stage, and both accept a newcomer, then the same draw gives the same decision. Correcting, withdrawing or reinstating someone from an earlier stage doesn't change the next decision.
 - A newcomer who arrives straight after a stage begins has even odds.
 - The group is the one that the draw lands on. If all 10¹⁵ draws are equally likely, each group's real chance is within 10⁻¹⁵ of its recorded odds. `Draw.units` turns the numbers from 0 to `draw_count - 1` into just those draws.
 - `draw_from_text` gives a draw exactly when Stet's decimal reader takes the text as a number that's at least 0 and below 1. The draw is that number.
@@ -156,11 +156,13 @@ An *even share* is 1 divided by the number of groups: all of them for a design, 
 - Tallies always equal a recount of the active subjects. So do each stage's, and those add up to the whole trial's.
 - An amendment puts its design in force, moves to the next stage just if it's asked to, and leaves every subject alone. New groups are open, and the others stay as they were. No other call changes the design or the stage.
 - Nobody's group or stage ever changes, and no id is assigned twice. `group_of` and `stage_of` are none for anyone who hasn't been assigned. A correction changes only that subject's traits.
+- No call assigns anyone under an id that's empty, or that Stet's `unicode.trim` would change. Any other id is recorded exactly as it's given.
+- `reinstate` accepts exactly the withdrawn subjects. It makes that subject active, and changes nothing else about them or anyone else. A withdrawal can always be undone straight away, and a newcomer who's accepted next then gets the same decision as if it had never happened, even in the run-in.
 - Each change adds its entry to the log, and leaves the original design and the earlier entries alone, with their recorded odds.
 - A valid call is never refused. One that's refused changes nothing, and gives a true reason.
 
 **Audits**
-- A log replays exactly when `Trial.new` accepts its design, and a trial could have written each entry after the ones before it. So each decision has the right scores, the very tickets that `assign` would have dealt, and the group that its draw lands on. Each amendment is one that `amend` accepts. core/history.stet has the rule.
+- A log replays exactly when `Trial.new` accepts its design, and a trial could have written each entry after the ones before it, if it allowed an empty or padded id, and a stage during the run-in. So each decision has the right scores, the very tickets that `assign` would have dealt, and the group that its draw lands on. Each reinstatement is of a withdrawn subject, and each amendment is one that `amend` accepts, or refuses only with `run_in_not_over`. core/history.stet has the rule.
 - When a replay fails at an entry, that's the first wrong one. The error is either `refused`, with a true reason, or `wrong_decision`, with the right decision for the recorded subject, traits and draw.
 - No log can make `Trial.replay` panic, except while it works out scores or adds up tickets. This doesn't cover reading the log with `from_json`.
 - Every log that a trial wrote replays, amended or not, and in its run-in or not. The rebuilt trial has the same subjects in the same order, with the same groups, stages, traits and withdrawals, and the same design, stage, open groups and tallies. It places the next newcomer just as the original would.
@@ -169,14 +171,16 @@ An *even share* is 1 divided by the number of groups: all of them for a design, 
 **Where the proofs stop**
 - Apart from the one on a replay's panics, they say what happens if a call doesn't panic, and none is about memory or time. An index or a sum that isn't proved safe is checked at run time, and panics if it's out of range. A score couldn't overflow until subjects times traits came to about a trillion.
 - They don't show that your draws are fair. With draws of only a few places, the real chances can differ from the recorded odds, and an open group may have none.
-- They don't show that a log is authentic. Even its bias or its run-in can be changed unnoticed, if no decision so far would differ. See the three things that are up to you, above.
+- They don't show that a log is authentic. Even its bias or its run-in can be changed unnoticed, if no decision so far would differ. A replay can't tell which version wrote a log, so it also passes a new one that's been edited to have a padded id, or a stage that ends the run-in. See the three things that are up to you, above.
 - `AuditLog.from_json` doesn't check a log's decisions, so replay a log before you rely on its odds or on `chance_of`.
 - They assume that Stet's standard library does what it claims, and that two Maps with the same entries in the same order behave alike.
 
 ## What's only tested
 - The wording of every error, and that it's one line that's safe to print, whatever names a log holds.
 - Making a draw from a float.
+- That the white space which makes an id padded is just what Unicode lists, and that an empty or padded id is reported before a newcomer's other faults.
 - That a log from before there were amendments or run-ins still replays, and that a trial that has neither still writes it, byte for byte.
+- That a log which an earlier version wrote, with a stage in its run-in and with empty and padded ids, still replays and is written back byte for byte.
 - The layout of the JSON, that a log still replays after another program has respelled its decimals or reordered its traits, and that `from_json` refuses an unknown or repeated field, or a number out of range, without a panic.
 - That scoring a made-up log doesn't panic, and that a replay's memory is in proportion to its log.
 - That whole trials come out better balanced than by a fair coin.

@@ -1,4 +1,5 @@
 # Reviews
+Each review describes the package as it was then. Since the second, gaps 1 and 11 have been closed, and so has gap 4 for empty and padded ids. The owner kept the rules behind gap 8 and the rest of gap 4, and README.md now warns of both.
 
 ## 2027-01-07, at 562adde
 **No bug found.**

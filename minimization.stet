@@ -286,7 +286,8 @@ pub fn Trial.stage_tally(self, stage: Int, group: Str, trait_name: Str, level: S
 }
 
 // Places a newcomer, and returns their group along with the odds that each group had. The draw
-// should be uniformly random, and unknown to whoever decides who arrives next.
+// should be uniformly random, and unknown to whoever decides who arrives next. The id can't be
+// empty, or begin or end with white space.
 pub fn Trial.assign(edit self, id: Str, traits: Traits, draw: Draw) -> Decision fails Refusal {
   claim succeeds
     == (is_fit_id(id)
@@ -510,7 +511,7 @@ fn Trial.put_in_force(edit self, take amendment: Amendment) {
 }
 
 // Checks a log by making each of its decisions again, and returns the trial that it describes,
-// ready to carry on. It fails at the first entry that a trial wouldn't have written.
+// ready to carry on. It fails at the first entry that no version of a trial would have written.
 pub fn Trial.replay(log: AuditLog) -> Trial fails ReplayError {
   claim succeeds == (log.design.is_sound() and follows_method(log.design, log.entries))
   claim if succeeds { identical(result.log, log) }

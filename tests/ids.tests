@@ -32,6 +32,13 @@ test "an empty or padded id is refused, and other ids are compared exactly" {
   expect place(edit trial, "S1", 0.6) == "scores 1 1, odds 50% 50%, to b"
 }
 
+test "a bad id is told before a newcomer's other faults" {
+  var trial = Trial.new(plain_design())
+  for group in ["a", "b"] { trial.close(group) }
+  expect trial.assign("", Map(), 0.1) fails :empty_id
+  expect trial.assign("s1 ", Map(), 0.1) fails :padded_id("s1 ")
+}
+
 // These have the property White_Space in Unicode's PropList.txt.
 fn is_white_space(char: Char) -> Bool {
   Int(char) is 0x9..=0xd | 0x20 | 0x85 | 0xa0 | 0x1680 | 0x2000..=0x200a | 0x2028 | 0x2029 | 0x202f
