@@ -166,6 +166,7 @@ pub fn earlier_stages_never_matter(
       and in_stage(others, 1).size == b.subjects().size
   }
 
+  // So both trials are in the run-in, or neither is.
   prove is_run_in == is_run_in_after(b.log.design, b.log.entries)
   first = a.assign(id, traits, draw) catch _ { return true }
   second = b.assign(id, traits, draw) catch _ { return true }
