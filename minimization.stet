@@ -340,8 +340,9 @@ pub fn Trial.assign(edit self, id: Str, traits: Traits, draw: Draw) -> Decision 
   @enroll(id, traits, draw)
 }
 
-// Places a newcomer, however their id is spelled.
-fn Trial.enroll(edit self, id: Str, traits: Traits, draw: Draw) -> Decision fails Refusal {
+// Places a newcomer, however their id is spelled. It's inline because a large trial was 6% slower
+// without that, from extra copies of the traits.
+inline fn Trial.enroll(edit self, id: Str, traits: Traits, draw: Draw) -> Decision fails Refusal {
   if @roster.subjects.has(id) { fail :already_assigned(id) }
   @design.check_traits(traits) catch error { fail :bad_traits(error) }
   open = @open_groups()
