@@ -14,9 +14,10 @@ None.
 8. A newcomer's odds never depend on anyone assigned in an earlier stage, whatever is corrected, withdrawn or reinstated later.
 9. Logs that were saved before there were amendments still replay, and a trial that's never amended writes just such a log, unless it has a run-in or reinstates someone.
 10. A newcomer in the run-in is as likely to join one open group as another, whatever their traits.
-11. A trial with no run-in decides and logs each call that it accepts exactly as it did before there were run-ins, and its saved logs still replay. Reinstating adds a kind of entry, and a trial that reinstates nobody logs as it did before.
+11. A trial with no run-in and no reinstatement decides and logs each call that it accepts exactly as it did before there were run-ins, and its saved logs still replay.
 12. No call can cut the run-in short, or assign anyone under an empty or padded id.
 13. Every log that an earlier version replayed still replays, to a trial that places the next newcomer alike. So rule 12 governs new calls only, and a replay doesn't apply it.
+14. A trial that reinstates nobody writes its log just as it did before there were reinstatements.
 
 ## Other rules
 - A group is open until the caller closes it, and the package has no capacities of its own. A subject is active from being assigned or reinstated until being withdrawn.
