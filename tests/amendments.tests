@@ -148,6 +148,21 @@ test "a group that comes back doesn't have to catch up, if a new stage begins" {
   expect place(edit trial, "s3", "north", 0.3) == "scores 1 1, odds 50% 50%, to a"
 }
 
+test "a group is added while all are closed, and its bias waits for enough of them to reopen" {
+  var trial = Trial.new(design_of(["a", "b"]))
+  for group in ["a", "b"] { trial.close(group) }
+  trial.amend(design_of(["a", "b", "c"], bias: 0.4), begins_stage: true)
+  expect place(edit trial, "s1", "north", 0.1) == "scores 0, odds 100%, to c"
+
+  trial.reopen("a")
+  expect not trial.is_balancing()
+  expect place(edit trial, "s2", "north", 0.6) == "scores 0 4, odds 50% 50%, to c"
+
+  trial.reopen("b")
+  expect trial.is_balancing()
+  expect place(edit trial, "s3", "north", 0.7) == "scores 6 6 18, odds 35% 35% 30%, to c"
+}
+
 test "a refused amendment says why, and changes nothing" {
   design = design_of(["a", "b"])
   age = Trait { name: "age", levels: ["young", "old"] }

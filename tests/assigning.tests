@@ -1,5 +1,5 @@
-import minimization { Design, Trial }
-import ./samples { person, sample_design, trial_with_ann }
+import minimization { Design, Draw, Traits, Trial }
+import ./samples { north, person, place, plain_design, sample_design, trial_with_ann }
 
 test "a trial needs a sound design" {
   expect Trial.new(Design { ..sample_design(), groups: ["a"] }) fails :too_few_groups
@@ -32,6 +32,29 @@ test "nobody gets a second draw, and bad traits change nothing" {
     :unknown_level("site", "east")
   )
   expect trial.log == trial_with_ann().log and trial.subjects() == trial_with_ann().subjects()
+}
+
+test "a newcomer's id is checked before their traits, and those before the open groups" {
+  var trial = Trial.new(plain_design())
+  expect trial.assign("s1", north(), 0.1).group == "a"
+  for group in ["a", "b"] { trial.close(group) }
+
+  east: Traits = Map.of_pairs([("site", "east")])
+  expect trial.assign("s1", east, 0.1) fails :already_assigned("s1")
+  expect trial.assign("s2", east, 0.1) fails :bad_traits(:unknown_level("site", "east"))
+  expect trial.assign("s2", north(), 0.1) fails :no_open_group
+}
+
+test "a draw on the edge between two groups goes to the later one, in a tie by range" {
+  var design = Design { ..plain_design(), groups: ["a", "b", "c"], measure: :range }
+  design.traits[0].weight = 2
+  var trial = Trial.new(design)
+  expect trial.assign("s1", north(), 0.1).group == "a"
+  expect place(edit trial, "s2", 0.05) == "scores 4 2 2, odds 10% 45% 45%, to a"
+
+  (draw, group): (Draw, Str) =
+    each((0.099999999999999, "a"), (0.1, "b"), (0.549999999999999, "b"), (0.55, "c"))
+  expect place(edit trial, "s3", draw) == "scores 6 4 4, odds 10% 45% 45%, to {group}"
 }
 
 test "a misspelled name has no tally" {

@@ -39,6 +39,18 @@ test "a bad id is told before a newcomer's other faults" {
   expect trial.assign("s1 ", Map(), 0.1) fails :padded_id("s1 ")
 }
 
+test "no call trims an id" {
+  var trial = Trial.new(plain_design())
+  expect trial.assign("s1", north(), 0.1).group == "a"
+  expect trial.withdraw("s1 ") fails :unknown_subject("s1 ")
+  expect trial.correct(" s1", north()) fails :unknown_subject(" s1")
+
+  trial.withdraw("s1")
+  expect trial.reinstate("s1 ") fails :unknown_subject("s1 ")
+  expect trial.reinstate("") fails :unknown_subject("")
+  expect trial.tally("a", "site", "north") == 0
+}
+
 // These have the property White_Space in Unicode's PropList.txt.
 fn is_white_space(char: Char) -> Bool {
   Int(char) is 0x9..=0xd | 0x20 | 0x85 | 0xa0 | 0x1680 | 0x2000..=0x200a | 0x2028 | 0x2029 | 0x202f

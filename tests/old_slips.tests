@@ -40,3 +40,19 @@ test "its subjects can be read, corrected, withdrawn and reinstated, under their
 
   expect Trial.replay(AuditLog.from_json(trial.log.to_json())).subjects() == trial.subjects()
 }
+
+test "its padded id is another person than the same id unpadded" {
+  var trial = resumed()
+  expect place(edit trial, "s1", 0.3) == "scores 6 6 0, odds 10% 10% 80%, to c"
+}
+
+test "it's excused only its own slips" {
+  reordered = saved.replace(`["a","b","c"]`, `["b","a","c"]`)
+  expect Trial.replay(AuditLog.from_json(reordered)) fails :refused(
+    0,
+    :bad_amendment(:moved_group("a")),
+  )
+
+  repeated = saved.replace(`"subject":""`, `"subject":"s1 "`)
+  expect Trial.replay(AuditLog.from_json(repeated)) fails :refused(2, :already_assigned("s1 "))
+}

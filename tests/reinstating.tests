@@ -1,6 +1,6 @@
 // The owner's cases for undoing a withdrawal.
 import minimization { AuditLog, RunIn, Subject, Traits, Trial }
-import ./samples { north, place, trial_with }
+import ./samples { north, place, told, trial_with }
 
 fn with_s1_withdrawn(run_in: RunIn = 0) -> Trial {
   var trial = trial_with(run_in)
@@ -68,4 +68,17 @@ test "a replay fails at a reinstatement that would have been refused" {
   expect Trial.replay(log) fails :refused(1, :already_active("s1"))
   log.entries[1] = :reinstated("s2")
   expect Trial.replay(log) fails :refused(1, :unknown_subject("s2"))
+}
+
+test "a decision between a withdrawal and its undoing stands" {
+  var trial = with_s1_withdrawn()
+  expect place(edit trial, "s2", 0.3) == "scores 1 1, odds 50% 50%, to a"
+  trial.reinstate("s1")
+  expect place(edit trial, "s3", 0.3) == "scores 9 1, odds 20% 80%, to b"
+
+  var log = copy trial.log
+  expect log.entries[2] is :assigned(made) and told(made) == "scores 1 1, odds 50% 50%, to a"
+  expect Trial.replay(log).log == log
+  log.entries.swap(2, 3)
+  expect Trial.replay(log) fails :wrong_decision(3, _)
 }

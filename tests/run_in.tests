@@ -111,6 +111,23 @@ test "a stage has to wait for the end of the run-in" {
   expect place(edit trial, "s5", 0.3) == "scores 8 2 2, odds 10% 45% 45%, to b"
 }
 
+test "a run-in ends even if everyone in it leaves" {
+  var trial = trial_with(run_in: 2)
+  expect trial.assign("s1", north(), 0.1).group == "a"
+  trial.withdraw("s1")
+
+  var revised = copy trial.design
+  revised.traits[0].levels.push("east")
+  trial.amend(revised, begins_stage: false)
+  expect trial.amend(revised, begins_stage: true) fails :run_in_not_over
+
+  expect told(trial.assign("s2", Map.of_pairs([("site", "east")]), 0.6))
+    == "scores 1 1, odds 50% 50%, to b"
+  trial.withdraw("s2")
+  trial.amend(revised, begins_stage: true)
+  expect trial.stage() == 2
+}
+
 test "any other fault in an amendment is told before the run-in" {
   var trial = trial_after_s2()
   expect stage_verdict(edit trial, ["a"]) == "the group b can be closed, but not dropped"
