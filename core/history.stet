@@ -67,7 +67,7 @@ pub spec fn open_after(original: Design, entries: [Entry]) -> [Text] {
 
 // Whether the method allows this entry after the earlier ones. A decision has to have the scores
 // that a recount of those gives, the coin's odds for them, and the group that its draw lands on.
-// An empty or padded id is allowed, and so is a stage in the run-in, since older logs have them.
+// An empty or padded id is allowed, and so is a stage in the run-in. origin.stet says why.
 pub spec fn may_follow(original: Design, earlier: [Entry], entry: Entry) -> Bool {
   design = design_after(original, earlier)
   subjects = subjects_after(earlier)

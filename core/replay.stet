@@ -51,7 +51,7 @@ pub fn Trial.replay(log: AuditLog) -> Trial fails ReplayError {
 }
 
 // Makes the change that an entry records. It doesn't look at a decision's scores, odds or group.
-// Older logs have to replay, so it allows an empty or padded id, and a stage during the run-in.
+// origin.stet has the refusals that it skips.
 fn Trial.redo(edit self, entry: Entry) fails Refusal {
   claim if may_follow(@log.design, old @log.entries, entry) {
     succeeds and @has_logged(old self, entry)
@@ -73,7 +73,7 @@ fn Trial.redo(edit self, entry: Entry) fails Refusal {
   match entry {
     :assigned(made) => {
       spec earlier = @log.entries
-      again = @enroll(made.subject, made.traits, made.draw)
+      again = @enroll(made.subject, made.traits, made.draw, :logged)
       prove if may_follow(@log.design, earlier, entry) { identical(again, made) } by {
         open = open_after(@log.design, earlier)
         is_run_in = is_run_in_after(@log.design, earlier)
@@ -93,10 +93,7 @@ fn Trial.redo(edit self, entry: Entry) fails Refusal {
     :reinstated(id) => @reinstate(id)
     :closed(group) => @close(group)
     :reopened(group) => @reopen(group)
-    :amended(amendment) => {
-      amendment.check(@design) catch error { fail :bad_amendment(error) }
-      @put_in_force(amendment)
-    }
+    :amended(amendment) => @put_in_force(amendment, :logged)
   }
 }
 

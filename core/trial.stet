@@ -12,6 +12,7 @@ import ./history {
   open_after, stage_after, subjects_after,
 }
 import ./imbalance
+import ./origin { Origin, is_fit_id }
 import ./refusal { Refusal }
 import ./roster { Cell, Roster, Subject, TraitLevel, recount, stage_recount }
 
@@ -220,16 +221,14 @@ pub fn Trial.assign(edit self, id: Str, traits: Traits, draw: Draw) -> Decision 
       and @has_changed_only(old self, id, Subject { group: result.group, traits, stage: @stage() })
   }
 
-  // Ids are compared exactly, so a stray space would give someone a second draw.
-  if id.is_empty() { fail :empty_id }
-  if unicode.trim(id) != id { fail :padded_id(id) }
-
-  @enroll(id, traits, draw)
+  @enroll(id, traits, draw, :new_call)
 }
 
-// Places a newcomer, however their id is spelled. It's inline because a large trial was 6% slower
+// The work of `assign`, which a replay shares. It's inline because a large trial was 6% slower
 // without that, from extra copies of the traits.
-inline fn Trial.enroll(edit self, id: Str, traits: Traits, draw: Draw) -> Decision fails Refusal {
+inline fn Trial.enroll(edit self, id: Str, traits: Traits, draw: Draw, origin: Origin) -> Decision
+    fails Refusal {
+  origin.check_id(id)
   if @roster.subjects.has(id) { fail :already_assigned(id) }
   @design.check_traits(traits) catch error { fail :bad_traits(error) }
   open = @open_groups()
@@ -383,23 +382,18 @@ pub fn Trial.amend(edit self, revised: Design, begins_stage: Bool) fails Refusal
     }
   }
 
-  amendment = Amendment { design: revised, begins_stage }
-  amendment.check(@design) catch error { fail :bad_amendment(error) }
-  if begins_stage and @is_run_in() { fail :run_in_not_over }
-
-  @put_in_force(amendment)
+  @put_in_force(Amendment { design: revised, begins_stage }, :new_call)
 }
 
-fn Trial.put_in_force(edit self, take amendment: Amendment) {
-  proved require amendment.may_revise(@design)
+// The work of `amend`, which a replay shares.
+fn Trial.put_in_force(edit self, take amendment: Amendment, origin: Origin) fails Refusal {
+  amendment.check(@design) catch error { fail :bad_amendment(error) }
+  origin.check_stage(amendment.begins_stage, @is_run_in())
 
   @design = amendment.design
   if amendment.begins_stage { @roster.begin_stage() }
   @log.entries.push(:amended(amendment))
 }
-
-// Whether a newcomer may have this id.
-spec fn is_fit_id(id: Str) -> Bool { not id.is_empty() and unicode.trim(id) == id }
 
 // Whether the log is an earlier trial's, with one more entry.
 spec fn Trial.has_logged(self, earlier: Trial, entry: Entry) -> Bool {
