@@ -1,3 +1,5 @@
+import ../tests/samples { person }
+
 fn design_by(measure: Measure, age_weight: u32 = 1) -> Design {
   Design {
     groups: ["a", "b"],
@@ -9,8 +11,6 @@ fn design_by(measure: Measure, age_weight: u32 = 1) -> Design {
     measure,
   }
 }
-
-fn person(age: Str, site: Str) -> Traits { Map.of_pairs([("age", age), ("site", site)]) }
 
 // For an old newcomer from the north, group a is three ahead in age, and b is one ahead in site.
 fn uneven_roster() -> Roster {

@@ -1,5 +1,7 @@
+import ../tests/samples { person }
+
 fn member(group: Str, age: Str, site: Str) -> Subject {
-  Subject { group, traits: Map.of_pairs([("age", age), ("site", site)]) }
+  Subject { group, traits: person(age, site) }
 }
 
 fn Roster.count(self, group: Str, trait_name: Str, level: Str) -> Int {

@@ -1,5 +1,5 @@
-import minimization { Design, Draw, Traits, Trial }
-import ./samples { north, person, place, plain_design, sample_design, trial_with_ann }
+import minimization { Design, Draw, Trial }
+import ./samples { person, place, sample_design, site_design, trial_with_ann }
 
 test "a trial needs a sound design" {
   expect Trial.new(Design { ..sample_design(), groups: ["a"] }) fails :too_few_groups
@@ -35,21 +35,21 @@ test "nobody gets a second draw, and bad traits change nothing" {
 }
 
 test "a newcomer's id is checked before their traits, and those before the open groups" {
-  var trial = Trial.new(plain_design())
-  expect trial.assign("s1", north(), 0.1).group == "a"
+  var trial = Trial.new(site_design())
+  expect trial.assign("s1", person(), 0.1).group == "a"
   for group in ["a", "b"] { trial.close(group) }
 
-  east: Traits = Map.of_pairs([("site", "east")])
+  east = person(site: "east")
   expect trial.assign("s1", east, 0.1) fails :already_assigned("s1")
   expect trial.assign("s2", east, 0.1) fails :bad_traits(:unknown_level("site", "east"))
-  expect trial.assign("s2", north(), 0.1) fails :no_open_group
+  expect trial.assign("s2", person(), 0.1) fails :no_open_group
 }
 
 test "a draw on the edge between two groups goes to the later one, in a tie by range" {
-  var design = Design { ..plain_design(), groups: ["a", "b", "c"], measure: :range }
+  var design = Design { ..site_design(["a", "b", "c"]), measure: :range }
   design.traits[0].weight = 2
   var trial = Trial.new(design)
-  expect trial.assign("s1", north(), 0.1).group == "a"
+  expect trial.assign("s1", person(), 0.1).group == "a"
   expect place(edit trial, "s2", 0.05) == "scores 4 2 2, odds 10% 45% 45%, to a"
 
   (draw, group): (Draw, Str) =

@@ -1,9 +1,9 @@
 // Which ids a newcomer may have.
 import minimization { Trial }
-import ./samples { north, place, plain_design }
+import ./samples { person, place, site_design }
 
 fn verdict(edit trial: Trial, id: Str) -> Text {
-  _ = trial.assign(id, north(), 0.9) catch refusal { return "{refusal}" }
+  _ = trial.assign(id, person(), 0.9) catch refusal { return "{refusal}" }
   "accepted"
 }
 
@@ -11,14 +11,14 @@ const is_empty = "an id can't be empty"
 const is_padded = "begins or ends with white space"
 
 test "a stray space doesn't give a withdrawn subject another draw" {
-  var trial = Trial.new(plain_design())
+  var trial = Trial.new(site_design())
   expect verdict(edit trial, "Zoé") == "accepted"
   trial.withdraw("Zoé")
   expect verdict(edit trial, "Zoé ") == `the id "Zoé " ` + is_padded
 }
 
 test "an empty or padded id is refused, and other ids are compared exactly" {
-  var trial = Trial.new(plain_design())
+  var trial = Trial.new(site_design())
   expect place(edit trial, "s1", 0.1) == "scores 1 1, odds 50% 50%, to a"
 
   before = copy trial.log
@@ -33,17 +33,17 @@ test "an empty or padded id is refused, and other ids are compared exactly" {
 }
 
 test "a bad id is told before a newcomer's other faults" {
-  var trial = Trial.new(plain_design())
+  var trial = Trial.new(site_design())
   for group in ["a", "b"] { trial.close(group) }
   expect trial.assign("", Map(), 0.1) fails :empty_id
   expect trial.assign("s1 ", Map(), 0.1) fails :padded_id("s1 ")
 }
 
 test "no call trims an id" {
-  var trial = Trial.new(plain_design())
-  expect trial.assign("s1", north(), 0.1).group == "a"
+  var trial = Trial.new(site_design())
+  expect trial.assign("s1", person(), 0.1).group == "a"
   expect trial.withdraw("s1 ") fails :unknown_subject("s1 ")
-  expect trial.correct(" s1", north()) fails :unknown_subject(" s1")
+  expect trial.correct(" s1", person()) fails :unknown_subject(" s1")
 
   trial.withdraw("s1")
   expect trial.reinstate("s1 ") fails :unknown_subject("s1 ")
@@ -58,7 +58,7 @@ fn is_white_space(char: Char) -> Bool {
 }
 
 fn expect_right_verdict(id: Str) {
-  var trial = Trial.new(plain_design())
+  var trial = Trial.new(site_design())
   told = verdict(edit trial, id)
   chars = id.char_list()
   if chars.is_empty() {

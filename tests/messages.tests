@@ -1,6 +1,6 @@
 // What a person is told when something is refused.
-import minimization { AuditLog, DesignError, Refusal, ReplayError, Trial }
-import ./samples { busy_trial }
+import minimization { DesignError, Refusal, ReplayError }
+import ./samples { busy_trial, replay_json }
 
 fn design_message(error: DesignError) -> Text { "{error}" }
 
@@ -51,7 +51,7 @@ test "a replay's error says where the fault is, and what it is" {
 }
 
 fn audit_verdict(saved: Str) -> Text {
-  _ = Trial.replay(AuditLog.from_json(saved)) catch error { return "{error}" }
+  _ = replay_json(saved) catch error { return "{error}" }
   "All entries check out."
 }
 

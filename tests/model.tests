@@ -1,7 +1,7 @@
 // Compares a trial with a slow, plain version of the method, which keeps no tallies, uses floats,
 // and breaks ties by trying each tied group as the favorite.
-import minimization { AuditLog, Bias, Design, Draw, Measure, RunIn, Trait, Trial, Weight }
-import ./samples { person, with_logged_stage }
+import minimization { Bias, Design, Draw, Measure, RunIn, Trait, Trial, Weight }
+import ./samples { person, save_and_replay, with_logged_stage }
 
 // With so few values, random steps often name the same subject, group or level.
 type Id = Int where 0 <= it < 12
@@ -306,7 +306,7 @@ test "a trial agrees with the plain version, and so does a replay of its saved l
     expect_agreement(trial, model)
   }
 
-  var replayed = Trial.replay(AuditLog.from_json(trial.log.to_json()))
+  var replayed = save_and_replay(trial)
   expect_agreement(replayed, model)
   step_in_both(edit replayed, edit model, next)
   expect_agreement(replayed, model)

@@ -1,10 +1,10 @@
-// The owner's cases for undoing a withdrawal.
-import minimization { AuditLog, RunIn, Subject, Traits, Trial }
-import ./samples { north, place, told, trial_with }
+// Undoing a withdrawal.
+import minimization { RunIn, Subject, Trial }
+import ./samples { person, place, replay_json, told, trial_with }
 
 fn with_s1_withdrawn(run_in: RunIn = 0) -> Trial {
   var trial = trial_with(run_in)
-  expect trial.assign("s1", north(), 0.1).group == "a"
+  expect trial.assign("s1", person(), 0.1).group == "a"
   trial.withdraw("s1")
   trial
 }
@@ -31,7 +31,7 @@ test "a withdrawal is undone by a new entry, and the subject can be withdrawn ag
 
 test "a subject comes back with their latest traits, even to a closed group" {
   var trial = with_s1_withdrawn()
-  south: Traits = Map.of_pairs([("site", "south")])
+  south = person(site: "south")
   trial.correct("s1", south)
   trial.close("a")
   trial.reinstate("s1")
@@ -58,7 +58,7 @@ test "a reinstatement doesn't count toward the run-in" {
 test "a reinstatement is saved like a withdrawal, and replays" {
   saved = withdrawn_twice().log.to_json()
   expect saved.contains(`{"withdrawn":"s1"},{"reinstated":"s1"},`)
-  replayed = Trial.replay(AuditLog.from_json(saved))
+  replayed = replay_json(saved)
   expect not replayed.subjects()["s1"].is_active and replayed.subjects()["s2"].is_active
 }
 

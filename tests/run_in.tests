@@ -1,12 +1,14 @@
-// The owner's cases for a run-in, and how it meets stages.
+// A run-in, and how it meets amendments and stages.
 import json
 import minimization { AuditLog, Design, Draw, RunIn, Trial }
-import ./samples { north, place, plain_design, told, trial_with, with_logged_stage }
+import ./samples {
+  person, place, replay_json, save_and_replay, site_design, told, trial_with, with_logged_stage,
+}
 
 // Checks that the newcomer is in the run-in, where each open group has just one ticket.
 fn place_evenly(edit trial: Trial, id: Str, draw: Draw) -> Text {
   expect not trial.is_balancing()
-  decision = trial.assign(id, north(), draw)
+  decision = trial.assign(id, person(), draw)
   expect decision.odds.all(odds => odds.tickets == 1)
   told(decision)
 }
@@ -36,7 +38,7 @@ test "the run-in ends, and its subjects count in the tallies" {
 }
 
 test "three groups have exactly even odds" {
-  var trial = Trial.new(Design { ..plain_design(), groups: ["a", "b", "c"], run_in: 2 })
+  var trial = Trial.new(Design { ..site_design(["a", "b", "c"]), run_in: 2 })
   expect place_evenly(edit trial, "s1", 0.1) == "scores 2 2 2, odds 33% 33% 33%, to a"
   expect place_evenly(edit trial, "s2", 0.3) == "scores 8 2 2, odds 33% 33% 33%, to a"
   expect place(edit trial, "s3", 0.3) == "scores 18 6 6, odds 10% 45% 45%, to b"
@@ -45,7 +47,7 @@ test "three groups have exactly even odds" {
 test "a withdrawn subject counts toward the run-in, and a refused call doesn't" {
   var trial = trial_after_s2()
   trial.withdraw("s2")
-  expect trial.assign("s1", north(), 0.3) fails :already_assigned("s1")
+  expect trial.assign("s1", person(), 0.3) fails :already_assigned("s1")
   expect place_evenly(edit trial, "s3", 0.3) == "scores 4 0, odds 50% 50%, to a"
   expect place(edit trial, "s4", 0.3) == "scores 9 1, odds 20% 80%, to b"
 }
@@ -62,7 +64,7 @@ test "an assignment counts even if only one group was open" {
 
 test "an amendment can't change the run-in, and its new bias waits for the end of it" {
   var trial = trial_with(run_in: 2)
-  expect trial.assign("s1", north(), 0.1).group == "a"
+  expect trial.assign("s1", person(), 0.1).group == "a"
 
   before = copy trial.log
   run_in: RunIn = each(3, 1, 0)
@@ -74,8 +76,8 @@ test "an amendment can't change the run-in, and its new bias waits for the end o
   expect place_evenly(edit trial, "s2", 0.3) == "scores 4 0, odds 50% 50%, to a"
   expect place(edit trial, "s3", 0.15) == "scores 9 1, odds 10% 90%, to b"
 
-  var log = AuditLog.from_json(trial.log.to_json())
-  expect Trial.replay(log).log == trial.log
+  var log = copy save_and_replay(trial).log
+  expect log == trial.log
   if edit log.entries[1] is :amended(amendment) { amendment.design.run_in = run_in }
   expect Trial.replay(log) fails :refused(1, :bad_amendment(:changed_run_in(2, run_in)))
 }
@@ -113,7 +115,7 @@ test "a stage has to wait for the end of the run-in" {
 
 test "a run-in ends even if everyone in it leaves" {
   var trial = trial_with(run_in: 2)
-  expect trial.assign("s1", north(), 0.1).group == "a"
+  expect trial.assign("s1", person(), 0.1).group == "a"
   trial.withdraw("s1")
 
   var revised = copy trial.design
@@ -121,8 +123,7 @@ test "a run-in ends even if everyone in it leaves" {
   trial.amend(revised, begins_stage: false)
   expect trial.amend(revised, begins_stage: true) fails :run_in_not_over
 
-  expect told(trial.assign("s2", Map.of_pairs([("site", "east")]), 0.6))
-    == "scores 1 1, odds 50% 50%, to b"
+  expect place(edit trial, "s2", 0.6, "east") == "scores 1 1, odds 50% 50%, to b"
   trial.withdraw("s2")
   trial.amend(revised, begins_stage: true)
   expect trial.stage() == 2
@@ -140,13 +141,13 @@ test "any other fault in an amendment is told before the run-in" {
 }
 
 test "a trial that's resumed in its run-in still makes a stage wait" {
-  var resumed = Trial.replay(AuditLog.from_json(trial_after_s2().log.to_json()))
+  var resumed = save_and_replay(trial_after_s2())
   expect stage_verdict(edit resumed, ["a", "b"]) == has_to_wait
 }
 
 test "a logged stage ends the run-in, so its odds don't depend on how many came before" {
   var trial = trial_with(run_in: 3)
-  for number in 0..each(0..5) { _ = trial.assign("earlier {number}", north(), 0.1) }
+  for number in 0..each(0..5) { _ = trial.assign("earlier {number}", person(), 0.1) }
   trial = with_logged_stage(trial)
   expect trial.is_balancing()
   expect place(edit trial, "s1", 0.1) == "scores 1 1, odds 50% 50%, to a"
@@ -154,7 +155,7 @@ test "a logged stage ends the run-in, so its odds don't depend on how many came 
 }
 
 test "a trial that's saved in its run-in goes on as the original would" {
-  var resumed = Trial.replay(AuditLog.from_json(trial_after_s2().log.to_json()))
+  var resumed = save_and_replay(trial_after_s2())
   finish_run_in(edit resumed)
   expect resumed.log == trial_after_s4().log
 }
@@ -171,9 +172,9 @@ test "a log whose run-in is altered fails at the first decision that it changes"
 const saved_before: Str = embed "no_run_in.json"
 
 test "with no run-in, a trial decides and logs as it always has" {
-  var trial = each(Trial.new(plain_design()), trial_with(run_in: 0))
+  var trial = each(Trial.new(site_design()), trial_with(run_in: 0))
   expect place(edit trial, "s1", 0.1) == "scores 1 1, odds 50% 50%, to a"
   expect place(edit trial, "s2", 0.3) == "scores 4 0, odds 20% 80%, to b"
   expect trial.log.to_json() + "\n" == saved_before
-  expect Trial.replay(AuditLog.from_json(saved_before)).log == trial.log
+  expect replay_json(saved_before).log == trial.log
 }

@@ -1,6 +1,8 @@
 import json
 import minimization { AuditLog, Design, RunIn, Trial }
-import ./samples { busy_trial, person, revised_design, sample_design, trial_with_ann }
+import ./samples {
+  busy_trial, person, replay_json, revised_design, sample_design, save_and_replay, trial_with_ann,
+}
 
 // Its scores and odds were worked out by hand. Logs like it have to replay in every later version.
 const saved: Str = embed "busy_trial.json"
@@ -10,7 +12,7 @@ test "a log is written as the sample is" {
 }
 
 test "a saved log replays" {
-  expect Trial.replay(AuditLog.from_json(saved)).subjects() == busy_trial().subjects()
+  expect replay_json(saved).subjects() == busy_trial().subjects()
 }
 
 test "a log still replays after another program respells its decimals and reorders its traits" {
@@ -19,7 +21,7 @@ test "a log still replays after another program respells its decimals and reorde
     .replace("0.250000000000000", "2.5e-1")
     .replace(`"age": "old", "site": "north"`, `"site": "north", "age": "old"`)
 
-  expect Trial.replay(AuditLog.from_json(respelled)).log == busy_trial().log
+  expect replay_json(respelled).log == busy_trial().log
 }
 
 test "a whole number can't be respelled with a point or an exponent" {
@@ -38,7 +40,7 @@ test "a subject's id survives saving, whatever characters it has" (id: Text) {
   if edit log.entries[0] is :assigned(made) { made.subject = id }
   var trial = Trial.replay(log)
   trial.withdraw(id)
-  expect Trial.replay(AuditLog.from_json(trial.log.to_json())).subjects() == trial.subjects()
+  expect save_and_replay(trial).subjects() == trial.subjects()
 }
 
 test "a number out of range, or a field that wouldn't be checked, is refused" {
@@ -58,11 +60,11 @@ test "a number out of range, or a field that wouldn't be checked, is refused" {
 }
 
 test "a log from before there were amendments can be amended, and replays then too" {
-  var trial = Trial.replay(AuditLog.from_json(saved))
+  var trial = replay_json(saved)
   trial.amend(revised_design(), begins_stage: true)
   _ = trial.assign("di", person("old", "east"), 0.9)
 
-  replayed = Trial.replay(AuditLog.from_json(trial.log.to_json()))
+  replayed = save_and_replay(trial)
   expect replayed.log.entries[..7] == busy_trial().log.entries
   expect replayed.stage_of("cy") == 1 and replayed.stage_of("di") == 2
 }
@@ -76,7 +78,7 @@ test "an amendment is written as its sample is, which replays" {
   trial.amend(revised_design(), begins_stage: true)
   _ = trial.assign("di", person("old", "east"), 0.9)
   expect json.pretty(trial.log.to_json()) == json.pretty(saved_amended)
-  expect Trial.replay(AuditLog.from_json(saved_amended)).log == trial.log
+  expect replay_json(saved_amended).log == trial.log
 }
 
 test "an amendment has to say whether it begins a stage" {
