@@ -2,19 +2,11 @@
 import minimization { Trial }
 import ./samples { person, place, site_design }
 
-fn verdict(edit trial: Trial, id: Str) -> Text {
-  _ = trial.assign(id, person(), 0.9) catch refusal { return "{refusal}" }
-  "accepted"
-}
-
-const is_empty = "an id can't be empty"
-const is_padded = "begins or ends with white space"
-
 test "a stray space doesn't give a withdrawn subject another draw" {
   var trial = Trial.new(site_design())
-  expect verdict(edit trial, "Zoé") == "accepted"
+  expect trial.assign("Zoé", person(), 0.9) succeeds
   trial.withdraw("Zoé")
-  expect verdict(edit trial, "Zoé ") == `the id "Zoé " ` + is_padded
+  expect trial.assign("Zoé ", person(), 0.9) fails :padded_id("Zoé ")
 }
 
 test "an empty or padded id is refused, and other ids are compared exactly" {
@@ -22,9 +14,9 @@ test "an empty or padded id is refused, and other ids are compared exactly" {
   expect place(edit trial, "s1", 0.1) == "scores 1 1, odds 50% 50%, to a"
 
   before = copy trial.log
-  expect verdict(edit trial, "") == is_empty
+  expect trial.assign("", person(), 0.9) fails :empty_id
   for id in [" ", "s1 ", " s2", "s2\t", "s2\n", "s2\u{a0}"] {
-    expect verdict(edit trial, id).ends_with(is_padded)
+    expect trial.assign(id, person(), 0.9) fails :padded_id(id)
   }
 
   expect trial.log == before
@@ -57,24 +49,28 @@ fn is_white_space(char: Char) -> Bool {
     | 0x205f | 0x3000
 }
 
-fn expect_right_verdict(id: Str) {
+fn expect_kept_or_refused(id: Str) {
   var trial = Trial.new(site_design())
-  told = verdict(edit trial, id)
   chars = id.char_list()
   if chars.is_empty() {
-    expect told == is_empty and trial.log.entries.is_empty()
+    expect trial.assign(id, person(), 0.9) fails :empty_id
+    expect trial.log.entries.is_empty()
   } else if is_white_space(chars[0]) or is_white_space(chars[chars.size - 1]) {
-    expect told.ends_with(is_padded) and trial.log.entries.is_empty()
+    expect trial.assign(id, person(), 0.9) fails :padded_id(id)
+    expect trial.log.entries.is_empty()
   } else {
-    expect told == "accepted" and trial.subjects().keys() == [Text(id)]
+    expect trial.assign(id, person(), 0.9) succeeds
+    expect trial.subjects().keys() == [Text(id)]
   }
 }
 
-test "any id is kept as it is, unless it's empty or padded" (id: Text) { expect_right_verdict(id) }
+test "any id is kept as it is, unless it's empty or padded" (id: Text) {
+  expect_kept_or_refused(id)
+}
 
 test "of the characters up to U+FFFF, just white space is refused, and only at an end" {
   for code in 0..=0xffff {
     char = Char.of(u32(code)) else continue
-    for id in ["{char}s", "s{char}", "s{char}1"] { expect_right_verdict(id) }
+    for id in ["{char}s", "s{char}", "s{char}1"] { expect_kept_or_refused(id) }
   }
 }

@@ -29,11 +29,18 @@ test refusal_message {
   :unknown_group("d")                         => "the design has no group d"
   :already_closed("a")                        => "the group a is already closed"
   :already_open("a")                          => "the group a is already open"
+  :run_in_not_over                            => "a new stage can't begin until the run-in is over"
+  :empty_id                                   => "an id can't be empty"
+  :padded_id("Zoé ")                          => `the id "Zoé " begins or ends with white space`
 }
 
 // core/amendment.tests has the words for each fault.
 test "a refused amendment is told in its own words" {
   expect refusal_message(:bad_amendment(:dropped_trait("age"))) == "the trait age can't be dropped"
+  expect refusal_message(:bad_amendment(:dropped_group("b")))
+    == "the group b can be closed, but not dropped"
+  expect refusal_message(:bad_amendment(:bad_design(:repeated_group("b"))))
+    == "the revised design is unsound: the group b is listed twice"
 }
 
 test "a name is quoted unless it's a plain word" {

@@ -82,33 +82,27 @@ test "an amendment can't change the run-in, and its new bias waits for the end o
   expect Trial.replay(log) fails :refused(1, :bad_amendment(:changed_run_in(2, run_in)))
 }
 
+fn begin_stage(edit trial: Trial, take groups: List<Text>) {
+  trial.amend(Design { ..trial.design, groups }, begins_stage: true)
+}
+
 test "a new stage has no run-in of its own" {
   var trial = trial_after_s4()
-  trial.amend(Design { ..trial.design, groups: ["a", "b", "c"] }, begins_stage: true)
+  begin_stage(edit trial, ["a", "b", "c"])
   expect place(edit trial, "s5", 0.1) == "scores 2 2 2, odds 33% 33% 33%, to a"
   expect place(edit trial, "s6", 0.3) == "scores 8 2 2, odds 10% 45% 45%, to b"
 }
 
-fn stage_verdict(edit trial: Trial, take groups: List<Text>) -> Text {
-  trial.amend(Design { ..trial.design, groups }, begins_stage: true) catch refusal {
-    return "{refusal}"
-  }
-
-  "accepted"
-}
-
-const has_to_wait = "a new stage can't begin until the run-in is over"
-
 test "a stage has to wait for the end of the run-in" {
   var trial = trial_with(run_in: 3)
-  expect stage_verdict(edit trial, ["a", "b", "c"]) == has_to_wait
+  expect begin_stage(edit trial, ["a", "b", "c"]) fails :run_in_not_over
   expect place_evenly(edit trial, "s1", 0.1) == "scores 1 1, odds 50% 50%, to a"
   expect place_evenly(edit trial, "s2", 0.3) == "scores 4 0, odds 50% 50%, to a"
-  expect stage_verdict(edit trial, ["a", "b"]) == has_to_wait
+  expect begin_stage(edit trial, ["a", "b"]) fails :run_in_not_over
   expect trial.log.entries.size == 2
   expect place_evenly(edit trial, "s3", 0.4) == "scores 9 1, odds 50% 50%, to a"
 
-  expect stage_verdict(edit trial, ["a", "b", "c"]) == "accepted"
+  begin_stage(edit trial, ["a", "b", "c"])
   expect place(edit trial, "s4", 0.1) == "scores 2 2 2, odds 33% 33% 33%, to a"
   expect place(edit trial, "s5", 0.3) == "scores 8 2 2, odds 10% 45% 45%, to b"
 }
@@ -131,9 +125,10 @@ test "a run-in ends even if everyone in it leaves" {
 
 test "any other fault in an amendment is told before the run-in" {
   var trial = trial_after_s2()
-  expect stage_verdict(edit trial, ["a"]) == "the group b can be closed, but not dropped"
-  expect stage_verdict(edit trial, ["a", "b", "b"])
-    == "the revised design is unsound: the group b is listed twice"
+  expect begin_stage(edit trial, ["a"]) fails :bad_amendment(:dropped_group("b"))
+  expect begin_stage(edit trial, ["a", "b", "b"]) fails :bad_amendment(
+    :bad_design(:repeated_group("b"))
+  )
   expect trial.amend(
     Design { ..trial.design, groups: ["a", "b", "c"] },
     false,
@@ -142,7 +137,7 @@ test "any other fault in an amendment is told before the run-in" {
 
 test "a trial that's resumed in its run-in still makes a stage wait" {
   var resumed = save_and_replay(trial_after_s2())
-  expect stage_verdict(edit resumed, ["a", "b"]) == has_to_wait
+  expect begin_stage(edit resumed, ["a", "b"]) fails :run_in_not_over
 }
 
 test "a logged stage ends the run-in, so its odds don't depend on how many came before" {
