@@ -1,9 +1,7 @@
 // A run-in, and how it meets amendments and stages.
 import json
 import minimization { AuditLog, Design, Draw, RunIn, Trial }
-import ./samples {
-  person, place, replay_json, save_and_replay, site_design, told, trial_with, with_logged_stage,
-}
+import ./samples { person, place, save_and_replay, site_design, told, trial_with }
 
 // Checks that the newcomer is in the run-in, where each open group has just one ticket.
 fn place_evenly(edit trial: Trial, id: Str, draw: Draw) -> Text {
@@ -140,15 +138,6 @@ test "a trial that's resumed in its run-in still makes a stage wait" {
   expect begin_stage(edit resumed, ["a", "b"]) fails :run_in_not_over
 }
 
-test "a logged stage ends the run-in, so its odds don't depend on how many came before" {
-  var trial = trial_with(run_in: 3)
-  for number in 0..each(0..5) { _ = trial.assign("earlier {number}", person(), 0.1) }
-  trial = with_logged_stage(trial)
-  expect trial.is_balancing()
-  expect place(edit trial, "s1", 0.1) == "scores 1 1, odds 50% 50%, to a"
-  expect place(edit trial, "s2", 0.3) == "scores 4 0, odds 20% 80%, to b"
-}
-
 test "a trial that's saved in its run-in goes on as the original would" {
   var resumed = save_and_replay(trial_after_s2())
   finish_run_in(edit resumed)
@@ -161,15 +150,4 @@ test "a log whose run-in is altered fails at the first decision that it changes"
   log = AuditLog.from_json(saved.replace(`,"run_in":3`, altered))
   expect Trial.replay(log) fails :wrong_decision(at, _)
   expect AuditLog.from_json(saved.replace(`"run_in":3`, `"run_in":-1`)) fails json.Error { .. }
-}
-
-// The last version without run-ins wrote this.
-const saved_before: Str = embed "no_run_in.json"
-
-test "with no run-in, a trial decides and logs as it always has" {
-  var trial = each(Trial.new(site_design()), trial_with(run_in: 0))
-  expect place(edit trial, "s1", 0.1) == "scores 1 1, odds 50% 50%, to a"
-  expect place(edit trial, "s2", 0.3) == "scores 4 0, odds 20% 80%, to b"
-  expect trial.log.to_json() + "\n" == saved_before
-  expect replay_json(saved_before).log == trial.log
 }

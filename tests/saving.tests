@@ -1,19 +1,12 @@
+// How a log is laid out in JSON, and which other spellings are read or refused.
 import json
 import minimization { AuditLog, Design, RunIn, Trial }
 import ./samples {
   busy_trial, person, replay_json, revised_design, sample_design, save_and_replay, trial_with_ann,
 }
 
-// Its scores and odds were worked out by hand. Logs like it have to replay in every later version.
+// The log of `busy_trial`, as old_logs.tests checks.
 const saved: Str = embed "busy_trial.json"
-
-test "a log is written as the sample is" {
-  expect json.pretty(busy_trial().log.to_json()) == json.pretty(saved)
-}
-
-test "a saved log replays" {
-  expect replay_json(saved).subjects() == busy_trial().subjects()
-}
 
 test "a log still replays after another program respells its decimals and reorders its traits" {
   respelled = saved
@@ -59,17 +52,7 @@ test "a number out of range, or a field that wouldn't be checked, is refused" {
   expect AuditLog.from_json(saved.replace(good, bad)) fails json.Error { .. }
 }
 
-test "a log from before there were amendments can be amended, and replays then too" {
-  var trial = replay_json(saved)
-  trial.amend(revised_design(), begins_stage: true)
-  _ = trial.assign("di", person("old", "east"), 0.9)
-
-  replayed = save_and_replay(trial)
-  expect replayed.log.entries[..7] == busy_trial().log.entries
-  expect replayed.stage_of("cy") == 1 and replayed.stage_of("di") == 2
-}
-
-// This was written by hand too.
+// This was written by hand.
 const saved_amended: Str = embed "amended_trial.json"
 
 test "an amendment is written as its sample is, which replays" {
