@@ -145,6 +145,13 @@ fn assign_in_both(edit trial: Trial, edit model: Model, id: Id, age: Age, site: 
   }
 }
 
+// The model has no such ids, so it stays as it is.
+fn assign_bad_ids(edit trial: Trial, id: Id, age: Age, site: Site) {
+  traits = person(age.name, site.name)
+  expect trial.assign("{id} ", traits, 0) fails :padded_id(_)
+  expect trial.assign("", traits, 0) fails :empty_id
+}
+
 fn correct_in_both(edit trial: Trial, edit model: Model, id: Id, age: Age, site: Site) {
   traits = person(age.name, site.name)
   at = model.members.find_where(member => member.id == id) else {
@@ -160,6 +167,56 @@ fn correct_in_both(edit trial: Trial, edit model: Model, id: Id, age: Age, site:
   trial.correct("{id}", traits)
   model.members[at].age = age
   model.members[at].site = site
+}
+
+fn withdraw_in_both(edit trial: Trial, edit model: Model, id: Id) {
+  edit member = model.members.first_where(each => each.id == id) else {
+    expect trial.withdraw("{id}") fails :unknown_subject(_)
+    return
+  }
+
+  if member.is_active {
+    trial.withdraw("{id}")
+    member.is_active = false
+  } else {
+    expect trial.withdraw("{id}") fails :already_withdrawn(_)
+  }
+}
+
+fn reinstate_in_both(edit trial: Trial, edit model: Model, id: Id) {
+  edit member = model.members.first_where(each => each.id == id) else {
+    expect trial.reinstate("{id}") fails :unknown_subject(_)
+    return
+  }
+
+  if member.is_active {
+    expect trial.reinstate("{id}") fails :already_active(_)
+  } else {
+    trial.reinstate("{id}")
+    member.is_active = true
+  }
+}
+
+fn close_in_both(edit trial: Trial, edit model: Model, group: Group) {
+  if not model.plan.has_group(group) {
+    expect trial.close(group.name) fails :unknown_group(_)
+  } else if model.closed.has(group) {
+    expect trial.close(group.name) fails :already_closed(_)
+  } else {
+    trial.close(group.name)
+    model.closed.push(group)
+  }
+}
+
+fn reopen_in_both(edit trial: Trial, edit model: Model, group: Group) {
+  if not model.plan.has_group(group) {
+    expect trial.reopen(group.name) fails :unknown_group(_)
+  } else if model.closed.has(group) {
+    trial.reopen(group.name)
+    model.closed.retain(other => other != group)
+  } else {
+    expect trial.reopen(group.name) fails :already_open(_)
+  }
 }
 
 fn amend_in_both(edit trial: Trial, edit model: Model, plan: Plan, begins_stage: Bool) {
@@ -181,65 +238,34 @@ fn amend_in_both(edit trial: Trial, edit model: Model, plan: Plan, begins_stage:
   }
 }
 
+fn replay_a_stage_in_both(edit trial: Trial, edit model: Model) {
+  trial = with_logged_stage(trial)
+  model.stage += 1
+  model.run_in_left = 0
+}
+
+fn set_run_in_in_both(edit trial: Trial, edit model: Model, run_in: RunIn) {
+  if run_in == model.run_in {
+    amend_in_both(edit trial, edit model, model.plan, false)
+  } else {
+    revised = model.plan.design(run_in)
+    expect trial.amend(revised, false) fails :bad_amendment(:changed_run_in(_, _))
+  }
+}
+
 fn step_in_both(edit trial: Trial, edit model: Model, step: Step) {
   match step {
     :assign(id, age, site, draw) => assign_in_both(edit trial, edit model, id, age, site, draw)
-    :assign_padded(id, age, site) => {
-      traits = person(age.name, site.name)
-      expect trial.assign("{id} ", traits, 0) fails :padded_id(_)
-      expect trial.assign("", traits, 0) fails :empty_id
-    }
+    :assign_padded(id, age, site) => assign_bad_ids(edit trial, id, age, site)
     :correct(id, age, site) => correct_in_both(edit trial, edit model, id, age, site)
-    :withdraw(id) => if edit model.members.first_where(
-      member => member.id == id and member.is_active
-    ) is some(member) {
-      trial.withdraw("{id}")
-      member.is_active = false
-    } else if model.members.any(member => member.id == id) {
-      expect trial.withdraw("{id}") fails :already_withdrawn(_)
-    } else {
-      expect trial.withdraw("{id}") fails :unknown_subject(_)
-    }
-    :reinstate(id) => if edit model.members.first_where(
-      member => member.id == id and not member.is_active
-    ) is some(member) {
-      trial.reinstate("{id}")
-      member.is_active = true
-    } else if model.members.any(member => member.id == id) {
-      expect trial.reinstate("{id}") fails :already_active(_)
-    } else {
-      expect trial.reinstate("{id}") fails :unknown_subject(_)
-    }
-    :close(group) => if not model.plan.has_group(group) {
-      expect trial.close(group.name) fails :unknown_group(_)
-    } else if model.closed.has(group) {
-      expect trial.close(group.name) fails :already_closed(_)
-    } else {
-      trial.close(group.name)
-      model.closed.push(group)
-    }
-    :reopen(group) => if not model.plan.has_group(group) {
-      expect trial.reopen(group.name) fails :unknown_group(_)
-    } else if model.closed.has(group) {
-      trial.reopen(group.name)
-      model.closed.retain(other => other != group)
-    } else {
-      expect trial.reopen(group.name) fails :already_open(_)
-    }
+    :withdraw(id) => withdraw_in_both(edit trial, edit model, id)
+    :reinstate(id) => reinstate_in_both(edit trial, edit model, id)
+    :close(group) => close_in_both(edit trial, edit model, group)
+    :reopen(group) => reopen_in_both(edit trial, edit model, group)
     :amend(plan, begins_stage) => amend_in_both(edit trial, edit model, plan, begins_stage)
     :next_stage => amend_in_both(edit trial, edit model, model.plan, true)
-    :replay_a_stage => {
-      trial = with_logged_stage(trial)
-      model.stage += 1
-      model.run_in_left = 0
-    }
-    :set_run_in(run_in) => if run_in == model.run_in {
-      amend_in_both(edit trial, edit model, model.plan, false)
-    } else {
-      expect trial.amend(model.plan.design(run_in), false) fails :bad_amendment(
-        :changed_run_in(_, _)
-      )
-    }
+    :replay_a_stage => replay_a_stage_in_both(edit trial, edit model)
+    :set_run_in(run_in) => set_run_in_in_both(edit trial, edit model, run_in)
   }
 }
 
