@@ -8,7 +8,7 @@ import ./core/decision {
   fuller_never_scores_better, is_share, only_the_stage_is_scored, only_one_decision_is_right,
 }
 import ./core/history { is_run_in_after }
-import ./core/roster { Cell, in_stage, other_stages_are_left_alone, recount_up_to }
+import ./core/roster { TraitLevel, in_stage, other_stages_are_left_alone, recount_up_to }
 import ./minimization { AuditLog, Design, Draw, Fraction, Traits, Trial, draw_count }
 
 // The coin never pushes toward imbalance. If in this stage one group has no more active subjects
@@ -243,16 +243,16 @@ pub fn new_stage_starts_level(
 }
 
 // Nobody is left out of the stages' tallies, or counted in two of them.
-pub fn stage_tallies_add_up(trial: Trial, cell: Cell) -> Bool {
+pub fn stage_tallies_add_up(trial: Trial, group: Str, trait_name: Str, level: Str) -> Bool {
   claim result
 
-  whole = trial.tally(cell.group, cell.trait_name, cell.level) else return true
+  whole = trial.tally(group, trait_name, level) else return true
   var total: i128 = 0
   for done in 0..trial.stage() {
-    invariant total == recount_up_to(SpecMap.of(trial.subjects()), done, cell)
+    invariant total
+      == recount_up_to(SpecMap.of(trial.subjects()), done, group, TraitLevel { trait_name, level })
 
-    total += (trial.stage_tally(done + 1, cell.group, cell.trait_name, cell.level)
-      else return false)
+    total += (trial.stage_tally(done + 1, group, trait_name, level) else return false)
   }
 
   total == whole
@@ -275,12 +275,11 @@ spec fn is_same_trial(a: Trial, b: Trial) -> Bool {
     and identical(a.subjects().entry_list(), b.subjects().entry_list())
     and a.open_groups() == b.open_groups()
     and a.is_balancing() == b.is_balancing()
-    and every cell: Cell {
-      a.tally(cell.group, cell.trait_name, cell.level)
-          == b.tally(cell.group, cell.trait_name, cell.level)
+    and every group: Text, trait_name: Text, level: Text {
+      a.tally(group, trait_name, level) == b.tally(group, trait_name, level)
         and every stage in 1..=a.stage() {
-          a.stage_tally(stage, cell.group, cell.trait_name, cell.level)
-            == b.stage_tally(stage, cell.group, cell.trait_name, cell.level)
+          a.stage_tally(stage, group, trait_name, level)
+            == b.stage_tally(stage, group, trait_name, level)
         }
     }
 }

@@ -5,9 +5,7 @@ import ./coin {
 }
 import ./design { Design, Trait, Traits, has_no_repeats }
 import ./imbalance { Measure, fuller_is_never_more_even, imbalance_after, imbalances }
-import ./roster {
-  Cell, Roster, Subject, TraitLevel, in_stage, only_the_stage_is_counted, stage_recount,
-}
+import ./roster { Roster, Subject, TraitLevel, in_stage, only_the_stage_is_counted, stage_recount }
 
 // One open group's part in a decision. Its chance is its share of all of the groups' tickets.
 pub data Odds { group: Text, score: Score, tickets: Int }
@@ -100,8 +98,7 @@ spec fn trait_score(
 ) -> Int {
   if not 0 <= at < open.size { return 0 }
   level = traits.get(balanced.name) else return 0
-  counts = open.map(group => stage_recount(subjects, stage, Cell {
-    group,
+  counts = open.map(group => stage_recount(subjects, stage, group, TraitLevel {
     trait_name: balanced.name,
     level,
   }))
@@ -204,8 +201,8 @@ pub proof fn fuller_never_scores_better(
 ) {
   require 0 <= emptier < open.size, 0 <= fuller < open.size
   require every trait_name, level in traits {
-    stage_recount(subjects, stage, Cell { group: open[emptier], trait_name, level })
-      <= stage_recount(subjects, stage, Cell { group: open[fuller], trait_name, level })
+    stage_recount(subjects, stage, open[emptier], TraitLevel { trait_name, level })
+      <= stage_recount(subjects, stage, open[fuller], TraitLevel { trait_name, level })
   }
 
   claim score_of(design, subjects, stage, open, traits, emptier)
@@ -216,8 +213,7 @@ pub proof fn fuller_never_scores_better(
       <= trait_score(each, design.measure, subjects, stage, open, traits, fuller)
   } by {
     if traits.get(each.name) is some(level) {
-      counts = open.map(group => stage_recount(subjects, stage, Cell {
-        group,
+      counts = open.map(group => stage_recount(subjects, stage, group, TraitLevel {
         trait_name: each.name,
         level,
       }))
@@ -240,10 +236,10 @@ pub proof fn only_the_stage_is_scored(
     score_of(design, a, stage, open, traits, at) == score_of(design, b, stage, open, traits, at)
   }
 
-  prove every cell: Cell {
-    stage_recount(a, stage, cell) == stage_recount(b, stage, cell)
+  prove every group: Text, counted: TraitLevel {
+    stage_recount(a, stage, group, counted) == stage_recount(b, stage, group, counted)
   } by {
-    only_the_stage_is_counted(a, b, stage, cell)
+    only_the_stage_is_counted(a, b, stage, group, counted)
   }
 
   prove every at in 0..open.size {
@@ -253,8 +249,14 @@ pub proof fn only_the_stage_is_scored(
     }
   } by {
     if traits.get(each.name) is some(level) {
-      prove open.map(group => stage_recount(a, stage, Cell { group, trait_name: each.name, level }))
-        == open.map(group => stage_recount(b, stage, Cell { group, trait_name: each.name, level }))
+      prove open.map(group => stage_recount(a, stage, group, TraitLevel {
+        trait_name: each.name,
+        level,
+      }))
+        == open.map(group => stage_recount(b, stage, group, TraitLevel {
+          trait_name: each.name,
+          level,
+        }))
     }
   }
 }

@@ -4,9 +4,7 @@ import ./design { Traits }
 
 pub data Subject { group: Text, traits: Traits, is_active: Bool = true, stage: Int = 1 }
 
-// What one tally counts: the members of a group who have some level of a trait.
-pub data Cell { group: Text, trait_name: Text, level: Text }
-
+// A level of a trait. A group and one of these name a tally, in the code and the claims alike.
 pub data TraitLevel { trait_name: Text, level: Text }
 
 // One stage's tallies. They go by group first, so that a group's name is kept only once, however
@@ -19,26 +17,39 @@ pub type Roster { pub readonly subjects: Map<Text, Subject>, stages: List<Tallie
 
   // Each stage's tallies always equal a recount of its active subjects.
   claim every at, tallies in @stages {
-    every cell: Cell {
-      tally_in(tallies, cell) == stage_recount(SpecMap.of(@subjects), at + 1, cell)
+    every group: Text, counted: TraitLevel {
+      tally_in(tallies, group, counted)
+        == stage_recount(SpecMap.of(@subjects), at + 1, group, counted)
     }
   }
 
-spec fn tally_in(tallies: Tallies, cell: Cell) -> Int {
-  of_group = tallies.get(cell.group) else return 0
-  of_group.get(TraitLevel { trait_name: cell.trait_name, level: cell.level }) else 0
+spec fn tally_in(tallies: Tallies, group: Str, counted: TraitLevel) -> Int {
+  of_group = tallies.get(group) else return 0
+  of_group.get(counted) else 0
 }
 
-pub spec fn recount(subjects: SpecMap<Text, Subject>, cell: Cell) -> Int {
-  subjects.entry_list().count(entry => entry.value.counts_in(cell))
+pub spec fn recount(subjects: SpecMap<Text, Subject>, group: Str, counted: TraitLevel) -> Int {
+  subjects.entry_list().count(entry => entry.value.counts_in(group, counted))
 }
 
-pub spec fn stage_recount(subjects: SpecMap<Text, Subject>, stage: Int, cell: Cell) -> Int {
-  subjects.entry_list().count(entry => entry.value.stage == stage and entry.value.counts_in(cell))
+pub spec fn stage_recount(
+  subjects: SpecMap<Text, Subject>,
+  stage: Int,
+  group: Str,
+  counted: TraitLevel,
+) -> Int {
+  subjects.entry_list()
+    .count(entry => entry.value.stage == stage and entry.value.counts_in(group, counted))
 }
 
-pub spec fn recount_up_to(subjects: SpecMap<Text, Subject>, stage: Int, cell: Cell) -> Int {
-  subjects.entry_list().count(entry => entry.value.stage <= stage and entry.value.counts_in(cell))
+pub spec fn recount_up_to(
+  subjects: SpecMap<Text, Subject>,
+  stage: Int,
+  group: Str,
+  counted: TraitLevel,
+) -> Int {
+  subjects.entry_list()
+    .count(entry => entry.value.stage <= stage and entry.value.counts_in(group, counted))
 }
 
 // One stage's subjects, in order of arrival.
@@ -50,13 +61,14 @@ pub proof fn only_the_stage_is_counted(
   a: SpecMap<Text, Subject>,
   b: SpecMap<Text, Subject>,
   stage: Int,
-  cell: Cell,
+  group: Str,
+  counted: TraitLevel,
 ) {
   require identical(in_stage(a, stage), in_stage(b, stage))
-  claim stage_recount(a, stage, cell) == stage_recount(b, stage, cell)
+  claim stage_recount(a, stage, group, counted) == stage_recount(b, stage, group, counted)
 
-  prove stage_recount(a, stage, cell)
-    == in_stage(a, stage).count(entry => entry.value.counts_in(cell))
+  prove stage_recount(a, stage, group, counted)
+    == in_stage(a, stage).count(entry => entry.value.counts_in(group, counted))
 }
 
 pub proof fn other_stages_are_left_alone(
@@ -69,8 +81,8 @@ pub proof fn other_stages_are_left_alone(
   claim identical(in_stage(subjects.with_entry(id, now), stage), in_stage(subjects, stage))
 }
 
-spec fn Subject.counts_in(self, cell: Cell) -> Bool {
-  @is_active and @group == cell.group and @traits.get(cell.trait_name) == cell.level
+spec fn Subject.counts_in(self, group: Str, counted: TraitLevel) -> Bool {
+  @is_active and @group == group and @traits.get(counted.trait_name) == counted.level
 }
 
 pub fn Roster.new() -> Roster {
@@ -89,15 +101,12 @@ pub fn Roster.begin_stage(edit self) {
 }
 
 // The whole trial's tally. It's added up on request, so that an arrival is only counted once.
-
 pub fn Roster.tally(self, group: Str, counted: TraitLevel) -> Int {
-  spec cell = Cell { group, trait_name: counted.trait_name, level: counted.level }
-
-  claim result == recount(SpecMap.of(@subjects), cell)
+  claim result == recount(SpecMap.of(@subjects), group, counted)
 
   var total = 0
   for done in 0..@stage() {
-    invariant total == recount_up_to(SpecMap.of(@subjects), done, cell)
+    invariant total == recount_up_to(SpecMap.of(@subjects), done, group, counted)
 
     total += @stage_tally(done + 1, group, counted)
   }
@@ -107,10 +116,7 @@ pub fn Roster.tally(self, group: Str, counted: TraitLevel) -> Int {
 
 pub fn Roster.stage_tally(self, stage: Int, group: Str, counted: TraitLevel) -> Int {
   require 1 <= stage <= @stage()
-
-  spec cell = Cell { group, trait_name: counted.trait_name, level: counted.level }
-
-  claim result == stage_recount(SpecMap.of(@subjects), stage, cell)
+  claim result == stage_recount(SpecMap.of(@subjects), stage, group, counted)
 
   // A tally has no entry until somebody is counted in it.
   of_group = @stages[stage - 1].get(group) else return 0
@@ -134,22 +140,27 @@ pub fn Roster.put(edit self, id: Str, take subject: Subject) {
 
 // Adds the change to each tally that the subject counts in.
 fn adjust(edit tallies: Tallies, subject: Subject, change: Int) {
-  proved require every cell: Cell { (tally_in(tallies, cell) + change).abs() <= Int.max_value() }
-  claim every cell: Cell {
-    tally_in(tallies, cell)
-      == tally_in(old tallies, cell) + if subject.counts_in(cell) { change } else { 0 }
+  proved require every group: Text, counted: TraitLevel {
+    (tally_in(tallies, group, counted) + change).abs() <= Int.max_value()
+  }
+
+  claim every group: Text, counted: TraitLevel {
+    tally_in(tallies, group, counted)
+      == tally_in(old tallies, group, counted)
+        + if subject.counts_in(group, counted) { change } else { 0 }
   }
 
   if not subject.is_active { return }
   for trait_name, level in subject.traits {
-    invariant every cell: Cell {
-      is_done = subject.counts_in(cell) and not _rest.has(cell.trait_name)
-      tally_in(tallies, cell) == tally_in(old tallies, cell) + if is_done { change } else { 0 }
+    invariant every group: Text, counted: TraitLevel {
+      is_done = subject.counts_in(group, counted) and not _rest.has(counted.trait_name)
+      tally_in(tallies, group, counted)
+        == tally_in(old tallies, group, counted) + if is_done { change } else { 0 }
     }
 
-    prove (tally_in(tallies, Cell { group: subject.group, trait_name, level }) + change).abs()
-      <= Int.max_value()
+    own = TraitLevel { trait_name, level }
+    prove (tally_in(tallies, subject.group, own) + change).abs() <= Int.max_value()
     edit of_group = tallies.get_or_insert(subject.group, Map())
-    of_group.get_or_insert(TraitLevel { trait_name, level }, 0) += change
+    of_group.get_or_insert(own, 0) += change
   }
 }

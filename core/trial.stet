@@ -14,7 +14,7 @@ import ./history {
 import ./imbalance
 import ./origin { Origin, is_fit_id }
 import ./refusal { Refusal }
-import ./roster { Cell, Roster, Subject, TraitLevel, recount, stage_recount }
+import ./roster { Roster, Subject, TraitLevel, recount, stage_recount }
 
 // `design` is the one in force, and `log.design` is the one that the trial started with.
 pub type Trial {
@@ -146,7 +146,7 @@ pub fn Trial.is_balancing(self) -> Bool {
 // count of 0.
 pub fn Trial.tally(self, group: Str, trait_name: Str, level: Str) -> Int? {
   claim if result is some(count) {
-    count == recount(SpecMap.of(@subjects()), Cell { group, trait_name, level })
+    count == recount(SpecMap.of(@subjects()), group, TraitLevel { trait_name, level })
   }
 
   claim (result is not none)
@@ -160,7 +160,7 @@ pub fn Trial.tally(self, group: Str, trait_name: Str, level: Str) -> Int? {
 // The same for one stage's subjects. It's also none for a stage that the trial hasn't had.
 pub fn Trial.stage_tally(self, stage: Int, group: Str, trait_name: Str, level: Str) -> Int? {
   claim if result is some(count) {
-    count == stage_recount(SpecMap.of(@subjects()), stage, Cell { group, trait_name, level })
+    count == stage_recount(SpecMap.of(@subjects()), stage, group, TraitLevel { trait_name, level })
   }
 
   claim (result is not none)
