@@ -4,11 +4,11 @@ import ./core/audit { copy_is_same_log }
 import ./core/coin {
   every_holder_can_win, every_holder_is_reached, only_one_holder_wins, ties_keep_the_bias,
 }
-import ./core/decision {
-  fuller_never_scores_better, is_share, only_the_stage_is_scored, only_one_decision_is_right,
-}
+import ./core/decision { is_share, only_one_decision_is_right }
 import ./core/history { is_run_in_after }
 import ./core/roster { TraitLevel, in_stage, other_stages_are_left_alone, recount_up_to }
+import ./core/scoring { fuller_never_scores_better, only_the_stage_is_scored }
+import ./core/trial { standing_of }
 import ./minimization { AuditLog, Design, Draw, Fraction, Traits, Trial, draw_count }
 
 // The coin never pushes toward imbalance. If in this stage one group has no more active subjects
@@ -33,15 +33,7 @@ pub fn emptier_is_never_disfavored(
 
   if not is_emptier { return true }
   decision = trial.assign(id, traits, draw) catch _ { return true }
-  proof fuller_never_scores_better(
-    (old trial).design,
-    SpecMap.of((old trial).subjects()),
-    (old trial).stage(),
-    open,
-    traits,
-    emptier,
-    fuller,
-  )
+  proof fuller_never_scores_better(standing_of(old trial), traits, emptier, fuller)
   decision.odds[emptier].tickets >= decision.odds[fuller].tickets
 }
 
@@ -156,22 +148,21 @@ pub fn earlier_stages_never_matter(
   )
   claim result
 
-  spec (subjects, others, open) =
-    (SpecMap.of(a.subjects()), SpecMap.of(b.subjects()), a.open_groups())
+  spec (one, other) = (standing_of(a), standing_of(b))
 
   // The run-in counts every subject, but only in stage 1, when none is from an earlier stage.
   spec is_run_in = is_run_in_after(a.log.design, a.log.entries)
   prove if a.stage() == 1 {
-    in_stage(subjects, 1).size == a.subjects().size
-      and in_stage(others, 1).size == b.subjects().size
+    in_stage(one.subjects, 1).size == a.subjects().size
+      and in_stage(other.subjects, 1).size == b.subjects().size
   }
 
   // So both trials are in the run-in, or neither is.
   prove is_run_in == is_run_in_after(b.log.design, b.log.entries)
   first = a.assign(id, traits, draw) catch _ { return true }
   second = b.assign(id, traits, draw) catch _ { return true }
-  proof only_the_stage_is_scored(a.design, subjects, others, a.stage(), open, traits)
-  proof only_one_decision_is_right(a.design, subjects, a.stage(), open, is_run_in, first, second)
+  proof only_the_stage_is_scored(one, other, traits)
+  proof only_one_decision_is_right(one, is_run_in, first, second)
   first == second
 }
 
@@ -235,10 +226,10 @@ pub fn new_stage_starts_level(
   claim result
 
   trial.amend(revised, begins_stage: true) catch _ { return true }
-  spec (subjects, open) = (SpecMap.of(trial.subjects()), trial.open_groups())
+  spec standing = standing_of(trial)
   odds = (trial.assign(id, traits, draw) catch _ { return true }).odds
   if one >= odds.size or other >= odds.size { return true }
-  proof fuller_never_scores_better(revised, subjects, trial.stage(), open, traits, one, other)
+  proof fuller_never_scores_better(standing, traits, one, other)
   odds[one].tickets >= odds[other].tickets
 }
 
@@ -307,14 +298,7 @@ pub fn resumed_trial_decides_alike(trial: Trial, id: Str, traits: Traits, draw: 
   }
 
   second = resumed.assign(id, traits, draw) catch _ { return false }
-  proof only_one_decision_is_right(
-    trial.design,
-    SpecMap.of(trial.subjects()),
-    trial.stage(),
-    trial.open_groups(),
-    is_run_in_after(trial.log.design, trial.log.entries),
-    first,
-    second,
-  )
+  spec is_run_in = is_run_in_after(trial.log.design, trial.log.entries)
+  proof only_one_decision_is_right(standing_of(trial), is_run_in, first, second)
   first == second
 }

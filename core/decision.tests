@@ -1,4 +1,7 @@
 import ../tests/samples { person }
+import ./design { Trait }
+import ./imbalance { Measure }
+import ./roster { Subject }
 
 fn design_by(measure: Measure, age_weight: u32 = 1) -> Design {
   Design {

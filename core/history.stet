@@ -4,6 +4,7 @@
 import ./audit { Entry }
 import ./design { Design }
 import ./roster { Subject }
+import ./scoring { Standing }
 
 // The design of the last amendment in these entries, or the original if there's none.
 pub spec fn design_after(original: Design, entries: [Entry]) -> Design {
@@ -65,6 +66,16 @@ pub spec fn open_after(original: Design, entries: [Entry]) -> [Text] {
   design_after(original, entries).groups.filter(group => not is_closed_after(entries, group))
 }
 
+// How the trial stands for a newcomer who arrives after these entries.
+pub spec fn standing_after(original: Design, entries: [Entry]) -> Standing {
+  Standing {
+    design: design_after(original, entries),
+    subjects: subjects_after(entries),
+    stage: stage_after(entries),
+    open: open_after(original, entries),
+  }
+}
+
 // Whether the method allows this entry after the earlier ones. A decision has to have the scores
 // that a recount of those gives, the coin's odds for them, and the group that its draw lands on.
 // An empty or padded id is allowed, and so is a stage in the run-in. origin.stet says why.
@@ -74,7 +85,7 @@ pub spec fn may_follow(original: Design, earlier: [Entry], entry: Entry) -> Bool
   match entry {
     :assigned(made) => not subjects.has(made.subject)
       and design.describes(made.traits)
-      and made.is_scored_from(design, subjects, stage_after(earlier), open_after(original, earlier))
+      and made.is_scored_from(standing_after(original, earlier))
       and made.follows_coin(design.bias, is_run_in_after(original, earlier))
     :corrected(correction) =>
       subjects.has(correction.subject) and design.describes(correction.traits)

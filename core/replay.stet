@@ -31,8 +31,8 @@ pub fn Trial.replay(log: AuditLog) -> Trial fails ReplayError {
   // An auditor can be handed any log. The exceptions work out scores, which could overflow in a log
   // that records a trillion traits.
   claim never panics except [
-    decision.score_groups,
-    decision.trait_scores,
+    scoring.score_groups,
+    scoring.weighted_imbalances,
     imbalance.variances,
     prelude.Slice.sum,
   ]
@@ -75,17 +75,8 @@ fn Trial.redo(edit self, entry: Entry) fails Refusal {
       spec earlier = @log.entries
       again = @enroll(made.subject, made.traits, made.draw, :logged)
       prove if may_follow(@log.design, earlier, entry) { identical(again, made) } by {
-        open = open_after(@log.design, earlier)
         is_run_in = is_run_in_after(@log.design, earlier)
-        only_one_decision_is_right(
-          @design,
-          subjects_after(earlier),
-          @stage(),
-          open,
-          is_run_in,
-          again,
-          made,
-        )
+        only_one_decision_is_right(standing_after(@log.design, earlier), is_run_in, again, made)
       }
     }
     :corrected(correction) => @correct(correction.subject, correction.traits)

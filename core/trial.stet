@@ -9,12 +9,13 @@ import ./decision { Decision, decide, only_one_decision_is_right }
 import ./design { Design, DesignError, Traits, has_no_repeats }
 import ./history {
   assignment_count, design_after, follows_method, is_closed_after, is_run_in_after, may_follow,
-  open_after, stage_after, subjects_after,
+  open_after, stage_after, standing_after, subjects_after,
 }
 import ./imbalance
 import ./origin { Origin, is_fit_id }
 import ./refusal { Refusal }
 import ./roster { Roster, Subject, TraitLevel, recount, stage_recount }
+import ./scoring { Standing }
 
 // `design` is the one in force, and `log.design` is the one that the trial started with.
 pub type Trial {
@@ -198,12 +199,7 @@ pub fn Trial.assign(edit self, id: Str, traits: Traits, draw: Draw) -> Decision 
     result.subject == id
       and identical(result.traits, traits)
       and result.draw == draw
-      and result.is_scored_from(
-        @design,
-        SpecMap.of((old self).subjects()),
-        @stage(),
-        (old self).open_groups(),
-      )
+      and result.is_scored_from(standing_of(old self))
       and result.follows_coin(@design.bias, is_run_in_after(@log.design, old @log.entries))
   }
 
@@ -393,6 +389,15 @@ fn Trial.put_in_force(edit self, take amendment: Amendment, origin: Origin) fail
   @design = amendment.design
   if amendment.begins_stage { @roster.begin_stage() }
   @log.entries.push(:amended(amendment))
+}
+
+pub spec fn standing_of(trial: Trial) -> Standing {
+  Standing {
+    design: trial.design,
+    subjects: SpecMap.of(trial.subjects()),
+    stage: trial.stage(),
+    open: trial.open_groups(),
+  }
 }
 
 // Whether the log is an earlier trial's, with one more entry.
