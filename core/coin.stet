@@ -2,6 +2,14 @@
 //
 // Odds are whole numbers of tickets in a lottery, so they're exact, and a replay on any machine
 // gets the same ones.
+//
+// Three rules say what `deal_tickets` has to deal, and each has its own job.
+// - `is_fair` is what SPEC.md promises. It's the only one that also holds in a run-in.
+// - `has_chosen_odds` gives each group's chance, as a share of all the tickets.
+// - `tickets_for` gives the very numbers, which a replay compares.
+// The last is enough to fix the answer. But it mirrors the code and could share a slip with it, so
+// the other two check what the numbers mean. The lemmas `sole_best_gets_the_bias` and
+// `ties_keep_the_bias` add no rule, and only draw out what those two imply.
 
 pub type Probability = Decimal(6)
 
@@ -24,7 +32,8 @@ pub const draw_count = 1_000_000_000_000_000
 // there would be more tickets than draws, and some tickets could never win.
 pub const max_groups = 30_000
 
-// A probability of 1, in a Probability's units.
+// A probability of 1, in a Probability's units. Only the code uses this. Claims and spec functions
+// write out 1_000_000, so that a slip here doesn't change the rule too.
 const certainty = 1_000_000
 
 type GroupCount = Int where 1 <= it <= max_groups
@@ -40,20 +49,6 @@ pub spec fn is_fair(scores: [Score], tickets: [Int]) -> Bool {
   tickets.size == scores.size and every i in 0..scores.size {
     tickets[i] > 0 and every j in 0..scores.size {
       if scores[i] <= scores[j] { tickets[i] >= tickets[j] }
-    }
-  }
-}
-
-// Whether one score is lower than all the others.
-pub spec fn is_sole_best(scores: [Score], at: Int) -> Bool {
-  0 <= at < scores.size and every i, score in scores { i == at or scores[at] < score }
-}
-
-// A group that's best by itself gets exactly the bias, unless that's below an even share.
-pub spec fn favors_best(scores: [Score], tickets: [Int], bias: Bias) -> Bool {
-  tickets.size == scores.size and every at in 0..scores.size {
-    if scores.size > 1 and is_sole_best(scores, at) and bias.units * scores.size >= certainty {
-      tickets[at] * certainty == bias.units * tickets.sum()
     }
   }
 }
@@ -98,7 +93,7 @@ spec fn ticket_count(groups: Int, tied: Int, is_among_best: Bool, bias: Bias) ->
 // Returns the number of tickets that each score gets.
 pub fn deal_tickets(scores: [Score], bias: Bias) -> List<Int> {
   require 1 <= scores.size <= max_groups
-  claim is_fair(scores, result) and favors_best(scores, result, bias)
+  claim is_fair(scores, result)
   claim has_chosen_odds(scores, result, bias)
   claim result == tickets_for(scores, bias)
   claim result.sum() <= draw_count
@@ -128,20 +123,16 @@ fn shares_of(bias: Bias, groups: GroupCount, tied: GroupCount) -> Shares {
   claim result.best == ticket_count(groups, tied, true, bias)
   claim result.other == ticket_count(groups, tied, false, bias)
   claim 0 < result.other <= result.best and result.total(groups, tied) <= draw_count
-  claim if tied == 1 < groups and bias.units * groups >= certainty {
-    result.best * certainty == bias.units * result.total(groups, tied)
-  }
-
-  claim if bias.units * groups < certainty {
+  claim if bias.units * groups < 1_000_000 {
     result.best == result.other
   } else {
-    result.best * tied * (groups - 1) * certainty
-      == (bias.units * (groups - 1) + (certainty - bias.units) * (tied - 1))
+    result.best * tied * (groups - 1) * 1_000_000
+      == (bias.units * (groups - 1) + (1_000_000 - bias.units) * (tied - 1))
         * result.total(groups, tied)
   }
 
-  claim if tied < groups and bias.units * groups >= certainty {
-    result.other * (groups - 1) * certainty == (certainty - bias.units) * result.total(groups, tied)
+  claim if tied < groups and bias.units * groups >= 1_000_000 {
+    result.other * (groups - 1) * 1_000_000 == (1_000_000 - bias.units) * result.total(groups, tied)
   }
 
   // A bias that's below an even share would favor the worse groups.
@@ -220,6 +211,19 @@ pub proof fn draws_match_tickets(tickets: [Int], at: Int) {
   claim 0 <= from <= to <= draw_count
   claim every draw: Draw { lands_on(draw, tickets, at) == (from <= draw.units < to) }
   claim ((to - from) * tickets.sum() - tickets[at] * draw_count).abs() < tickets.sum()
+}
+
+// A group that's best by itself gets exactly the bias, unless that's below an even share.
+pub proof fn sole_best_gets_the_bias(scores: [Score], tickets: [Int], bias: Bias, best: Int) {
+  require has_chosen_odds(scores, tickets, bias)
+  require 0 <= best < scores.size, scores.size > 1, bias.units * scores.size >= 1_000_000
+  require every at, score in scores { at == best or scores[best] < score }
+  claim tickets[best] * 1_000_000 == bias.units * tickets.sum()
+
+  prove every at, score in scores { is_best(scores, score) == (at == best) }
+  prove best_count(scores) == 1
+  prove tickets[best] * (scores.size - 1) * 1_000_000
+    == bias.units * (scores.size - 1) * tickets.sum()
 }
 
 // A tie doesn't cancel the bias. If it's above an even share, then a best group is always likelier

@@ -1,7 +1,7 @@
 // Minimization itself: scores each open group for a newcomer, and lets the coin choose one.
 import ./coin {
-  Bias, Draw, Score, deal_tickets, draw_count, favors_best, has_chosen_odds, is_fair, lands_on,
-  max_groups, only_one_holder_wins, pick, tickets_for,
+  Bias, Draw, Score, deal_tickets, draw_count, has_chosen_odds, is_fair, lands_on, max_groups,
+  only_one_holder_wins, pick, tickets_for,
 }
 import ./design { Design, Traits, has_no_repeats }
 import ./roster { Roster }
@@ -43,16 +43,15 @@ pub spec fn is_share(chance: F64, part: Int, whole: Int) -> Bool {
 }
 
 // Whether the odds are the coin's for the recorded scores, or one ticket each in the run-in, and
-// the group is the one that the draw picks at those odds.
+// the group is the one that the draw picks at those odds. coin.stet says how its three rules for
+// the odds relate.
 pub spec fn Decision.follows_coin(self, bias: Bias, is_run_in: Bool) -> Bool {
   scores = @odds.map(odds => odds.score)
   tickets = @odds.map(odds => odds.tickets)
   has_right_tickets = if is_run_in {
     every held in tickets { held == 1 }
   } else {
-    tickets == tickets_for(scores, bias)
-      and favors_best(scores, tickets, bias)
-      and has_chosen_odds(scores, tickets, bias)
+    has_chosen_odds(scores, tickets, bias) and tickets == tickets_for(scores, bias)
   }
 
   has_right_tickets
