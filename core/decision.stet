@@ -67,6 +67,7 @@ internal spec fn Decision.is_scored_from(self, standing: Standing) -> Bool {
   }
 }
 
+// Works out where a newcomer goes, and changes nothing. Their traits have to be checked first.
 pub fn decide(
   design: Design,
   roster: Roster,

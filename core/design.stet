@@ -1,4 +1,5 @@
-// What an experiment decides before anyone arrives: its groups, its traits and its coin.
+// An experiment's groups, traits and coin. A trial starts with one design, and an amendment can put
+// another in force.
 import json { Json }
 import ./coin { Bias, is_at_least_even, max_groups }
 import ./imbalance { Measure }

@@ -28,8 +28,8 @@ pub fn Trial.replay(log: AuditLog) -> Trial fails ReplayError {
   // An error points at the first thing that's wrong.
   claim if fails error { error.is_first_fault_of(log) }
 
-  // An auditor can be handed any log. The exceptions work out scores, which could overflow in a log
-  // that records a trillion traits.
+  // An auditor can be handed any log. The exceptions add up tickets or work out scores, which could
+  // overflow in a log that records a trillion traits.
   claim never panics except [
     scoring.score_groups,
     scoring.weighted_imbalances,

@@ -61,7 +61,7 @@ pub type Trial {
       }
   }
 
-  // No call brings anyone in under an empty or padded id. Only an older log can have one.
+  // No call brings anyone in under an empty or padded id. Only a replay can.
   claim every pub method {
     every id, _ in @roster.subjects { (old self).subjects().has(id) or is_fit_id(id) }
   }
@@ -122,8 +122,8 @@ pub fn Trial.open_groups(self) -> List<Text> {
   @design.groups.filter(group => not @closed.has(group))
 }
 
-// Whether the next newcomer falls in the run-in. No call begins a stage during it, but an older log
-// may. That ends it, or else the odds there would depend on how many were assigned before.
+// Whether the next newcomer falls in the run-in. No call begins a stage during it, but a log may.
+// That ends it, or else that stage's odds would depend on how many were assigned before.
 fn Trial.is_run_in(self) -> Bool {
   claim result == is_run_in_after(@log.design, @log.entries)
 
@@ -236,8 +236,8 @@ inline fn Trial.enroll(edit self, id: Str, traits: Traits, draw: Draw, origin: O
   made
 }
 
-// Replaces all of a subject's traits. They stay in their group, and later decisions count them by
-// the new traits. A withdrawn subject can be corrected too, and stays withdrawn.
+// Replaces all of a subject's traits. They stay in their group, and their stage's tallies count
+// them by the new traits. A withdrawn subject can be corrected too, and stays withdrawn.
 pub fn Trial.correct(edit self, id: Str, traits: Traits) fails Refusal {
   claim succeeds == ((old self).subjects().has(id) and @design.describes(traits))
   claim if fails { identical(self, old self) }
@@ -391,6 +391,7 @@ fn Trial.put_in_force(edit self, take amendment: Amendment, origin: Origin) fail
   @log.entries.push(:amended(amendment))
 }
 
+// How the trial stands for its next newcomer.
 pub spec fn standing_of(trial: Trial) -> Standing {
   Standing {
     design: trial.design,
