@@ -102,6 +102,8 @@ pub fn deal_tickets(scores: [Score], bias: Bias) -> List<Int> {
   tied = scores.count(score => score == best)
   shares = shares_of(bias, scores.size, tied)
   tickets = scores.map(score => if score == best { shares.best } else { shares.other })
+
+  // The code's test for a best score agrees with the rule's.
   prove every score in scores { is_best(scores, score) == (score == best) }
   prove best_count(scores) == tied
   prove tickets.sum() == shares.total(scores.size, tied)
@@ -220,10 +222,7 @@ pub proof fn sole_best_gets_the_bias(scores: [Score], tickets: [Int], bias: Bias
   require every at, score in scores { at == best or scores[best] < score }
   claim tickets[best] * 1_000_000 == bias.units * tickets.sum()
 
-  prove every at, score in scores { is_best(scores, score) == (at == best) }
   prove best_count(scores) == 1
-  prove tickets[best] * (scores.size - 1) * 1_000_000
-    == bias.units * (scores.size - 1) * tickets.sum()
 }
 
 // A tie doesn't cancel the bias. If it's above an even share, then a best group is always likelier
